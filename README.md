@@ -1,0 +1,3 @@
+# Pixel Outline Tracer
+
+Turns a grid of labeled cells into nested outlines along the cell edges. See SPEC.md.
