@@ -1,0 +1,86 @@
+// Which cells connect, and who wins where four cells meet like a checkerboard.
+import ./grid { Cell }
+import ./picture { Label, Picture }
+
+// The highest label comes first. The list needn't have every label of a picture, or only those.
+pub data Priority { listed: List<Label> = [] }
+
+pub type Error = repeated(Label) | bad_label(Char)
+
+pub fn Error.message(self) -> Text {
+  match self {
+    :repeated(label) => "'{label}' is listed twice"
+    :bad_label(character) => picture.not_a_label(character)
+  }
+}
+
+pub fn parse(text: Str) -> Priority {
+  var seen = Set<Label>()
+  for character in text.chars {
+    if not picture.is_label(character) { fail Error.bad_label(character) }
+    if seen.has(character) { fail Error.repeated(character) }
+    seen.add(character)
+  }
+
+  Priority { listed: text.char_list() }
+}
+
+pub fn Priority.outranks(self, label: Label, other: Label) -> Bool {
+  match (@listed.find(label), @listed.find(other)) {
+    (some(place), some(other_place)) => place < other_place
+    (some(_), none) => true
+    (none, some(_)) => false
+    (none, none) => label < other
+  }
+}
+
+// Of two labels, exactly one wins.
+pub proof fn no_ties(priority: Priority, a: Label, b: Label) {
+  claim if a != b { priority.outranks(a, b) != priority.outranks(b, a) }
+}
+
+// A listed label beats every label that isn't listed before it.
+pub proof fn first_listed_wins(priority: Priority, place: Size, other: Label) {
+  require place < priority.listed.size, not priority.listed[..place + 1].has(other)
+
+  claim priority.outranks(priority.listed[place], other)
+}
+
+// Returns whether two cells are directly part of the same shape: they have the same label, and
+// either share an edge or win a checkerboard corner.
+pub fn Priority.connects(self, labels: Picture, a: Cell, b: Cell) -> Bool {
+  label = labels.get(a) else return false
+  if labels.get(b) != label { return false }
+
+  match ((a.x - b.x).abs(), (a.y - b.y).abs()) {
+    (0, 1) | (1, 0) => true
+    (1, 1) => {
+      rival = labels.rows[a.y][b.x]
+      labels.rows[b.y][a.x] == rival and @outranks(label, rival)
+    }
+    else => false
+  }
+}
+
+pub proof fn connecting_is_mutual(priority: Priority, labels: Picture, a: Cell, b: Cell) {
+  claim priority.connects(labels, a, b) == priority.connects(labels, b, a)
+}
+
+// This is about the corner between the cells  a b
+//                                             c d
+pub proof fn corner_rule(priority: Priority, labels: Picture, a: Cell, b: Cell, c: Cell, d: Cell) {
+  require labels.has(a), labels.has(d)
+  require b.x == d.x == a.x + 1, c.x == a.x, c.y == d.y == a.y + 1, b.y == a.y
+
+  spec falling = labels.rows[a.y][a.x]
+  spec rising = labels.rows[b.y][b.x]
+  spec is_checkerboard = falling != rising and labels.get(d) == falling and labels.get(c) == rising
+  claim priority.connects(labels, a, d) == (is_checkerboard and priority.outranks(falling, rising))
+  claim priority.connects(labels, b, c) == (is_checkerboard and priority.outranks(rising, falling))
+
+  // Two shapes never cross, and a checkerboard is never left undecided.
+  claim not (priority.connects(labels, a, d) and priority.connects(labels, b, c))
+  claim if is_checkerboard {
+    priority.connects(labels, a, d) or priority.connects(labels, b, c)
+  }
+}

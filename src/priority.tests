@@ -1,0 +1,28 @@
+// Returns whether the diagonals \ and / of a two by two picture connect.
+fn diagonals(text: Str, listed: Str) -> (Bool, Bool) {
+  labels = picture.parse(text)
+  priority = parse(listed)
+  (
+    priority.connects(labels, Cell { x: 0, y: 0 }, Cell { x: 1, y: 1 }),
+    priority.connects(labels, Cell { x: 1, y: 0 }, Cell { x: 0, y: 1 }),
+  )
+}
+
+test "the label that's listed first connects" {
+  expect diagonals("ab\nba", each("ab", "a", "za")) == (true, false)
+  expect diagonals("ab\nba", each("ba", "b", "bza")) == (false, true)
+}
+
+test "among unlisted labels, the lower code point connects" {
+  expect diagonals("ab\nba", each("", "z")) == (true, false)
+  expect diagonals("ba\nab", each("", "z")) == (false, true)
+}
+
+test "nothing connects diagonally unless the corner is a checkerboard" {
+  expect diagonals(each("ab\nca", "ba\nac", "aa\naa", "aa\nba", "ab\ncd"), "abc") == (false, false)
+}
+
+test "a priority list has each label once" {
+  expect parse("aba") fails Error.repeated('a')
+  expect parse("a\t") fails Error.bad_label('\t')
+}
