@@ -20,10 +20,20 @@ pub fn Grid.of_rows(width: Coordinate, height: Coordinate, take rows: List<List<
   Grid { width, height, rows }
 }
 
+pub fn Grid.filled(width: Coordinate, height: Coordinate, value: T) -> Grid<T> {
+  Grid { width, height, rows: List.filled(height, List.filled(width, value)) }
+}
+
 pub fn Grid.has(self, cell: Cell) -> Bool { 0 <= cell.x < @width and 0 <= cell.y < @height }
 
 pub fn Grid.get(self, cell: Cell) -> T? {
   if @has(cell) { @rows[cell.y][cell.x] } else { none }
+}
+
+pub fn Grid.set(edit self, cell: Cell, value: T) {
+  require @has(cell)
+
+  @rows[cell.y][cell.x] = value
 }
 
 test "a cell beyond any side of the grid holds nothing" {

@@ -1,0 +1,88 @@
+// A slow, plain model of the spec, and pictures to try it on. It calls none of the program's code.
+import random
+
+// A picture in ASCII, and a priority list that has all of its labels.
+pub data Sample { rows: List<Text>, priority: Text }
+
+pub fn Sample.text(self) -> Text { @rows.join("\n") + "\n" }
+pub fn Sample.width(self) -> Int { @rows[0].size }
+pub fn Sample.height(self) -> Int { @rows.size }
+
+fn sample(width: Int, labels: [Char], priority: Str) -> Sample {
+  var rows = List<Text>()
+  for chunk in labels.chunks(width) { rows.push(chunk.map(label => "{label}").join("")) }
+  Sample { rows, priority }
+}
+
+// Calls `check` with every picture of this size that can be made of the labels in `priority`.
+pub fn each_sample<E>(width: Int, height: Int, priority: Str, check: fn(Sample) fails E) {
+  labels = priority.char_list()
+  for number in 0..labels.size.pow(width * height) {
+    cells = List.filled_by(width * height, at => labels[number / labels.size.pow(at) % labels.size])
+    check(sample(width, cells, priority))
+  }
+}
+
+// Returns a picture of up to 12 by 12 cells. Frames inside frames make regions nest, which noise
+// alone seldom does, and the noise then breaks some of the frames.
+pub fn random_sample(seed: u64) -> Sample {
+  var rng = random.new(seed)
+  var labels = "abcd".char_list()
+  rng.shuffle(edit labels)
+  labels.truncate(2 + rng.below(3))
+
+  width = 1 + rng.below(12)
+  height = 1 + rng.below(12)
+  noise_percent = [5, 20, 100][rng.below(3)]
+  var cells = List<Char>()
+  for y in 0..height {
+    for x in 0..width {
+      depth = min(min(x, width - 1 - x), min(y, height - 1 - y))
+      is_noise = rng.below(100) < noise_percent
+      cells.push(labels[if is_noise { rng.below(labels.size) } else { depth % labels.size }])
+    }
+  }
+
+  rng.shuffle(edit labels)
+  sample(width, cells, labels.map(label => "{label}").join(""))
+}
+
+// Returns the pairs of cells that connect, with cells numbered in reading order.
+fn Sample.links(self) -> List<(Int, Int)> {
+  width = @width()
+  cells = @rows.join("")
+  var links = List<(Int, Int)>()
+  for at in 0..cells.size {
+    (right, below, across) = (at + 1, at + width, at + width + 1)
+    has_right = right % width != 0
+    has_below = below < cells.size
+    if has_right and cells[at] == cells[right] { links.push((at, right)) }
+    if has_below and cells[at] == cells[below] { links.push((at, below)) }
+    if has_right and has_below and cells[at] == cells[across] and cells[right] == cells[below] {
+      winner = @priority.bytes.first_where(label => label == cells[at] or label == cells[right])
+      links.push(if winner == cells[at] { (at, across) } else { (right, below) })
+    }
+  }
+
+  links
+}
+
+// Returns each cell's region, numbered from 1 in reading order.
+pub fn Sample.regions(self) -> List<List<Int>> {
+  var groups = List.filled_by(@width() * @height(), at => at)
+  for (a, b) in @links() {
+    (kept, dropped) = (groups[a], groups[b])
+    for edit group in groups {
+      if group == dropped { group = kept }
+    }
+  }
+
+  var numbers = Map<Int, Int>(), rows = List<List<Int>>()
+  for chunk in groups.chunks(@width()) {
+    var row = List<Int>()
+    for group in chunk { row.push(numbers.get_or_insert(group, numbers.size + 1)) }
+    rows.push(row)
+  }
+
+  rows
+}
