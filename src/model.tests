@@ -86,3 +86,37 @@ pub fn Sample.regions(self) -> List<List<Int>> {
 
   rows
 }
+
+// Returns the region of the cell at x,y, or 0 beyond the grid.
+pub fn region_of(regions: [List<Int>], x: Int, y: Int) -> Int {
+  if 0 <= y < regions.size and 0 <= x < regions[y].size { regions[y][x] } else { 0 }
+}
+
+// One cell edge from its top or left end, with the regions on its left and right as it's walked.
+pub data Fence { from: (Int, Int), to: (Int, Int), left: Int, right: Int }
+
+// Returns every edge that has different regions on its two sides.
+pub fn Sample.fences(self) -> List<Fence> {
+  regions = @regions()
+  var fences = List<Fence>()
+  for y in 0..=@height() {
+    for x in 0..=@width() {
+      here = region_of(regions, x, y)
+      (above, before) = (region_of(regions, x, y - 1), region_of(regions, x - 1, y))
+      fences.push(Fence { from: (x, y), to: (x + 1, y), left: above, right: here })
+      fences.push(Fence { from: (x, y), to: (x, y + 1), left: here, right: before })
+    }
+  }
+
+  fences.filter(fence => fence.left != fence.right)
+}
+
+// A junction is a point where three or more labels meet, counting the outside as one.
+pub fn Sample.is_junction(self, x: Int, y: Int) -> Bool {
+  var labels = Set<u8?>()
+  for (column, row) in [(x - 1, y - 1), (x, y - 1), (x - 1, y), (x, y)] {
+    labels.add(if @rows.get(row) is some(text) { text.get(column) } else { none })
+  }
+
+  labels.size >= 3
+}
