@@ -120,3 +120,38 @@ pub fn Sample.is_junction(self, x: Int, y: Int) -> Bool {
 
   labels.size >= 3
 }
+
+// Returns whether there's no way from `inner` to the outside that stays off `wall`. A way may slip
+// between two cells of the wall that only touch at a corner, unless they connect there.
+fn Sample.surrounds(self, regions: [List<Int>], wall: Int, inner: Int) -> Bool {
+  width = @width()
+  links = Set.of(@links())
+  var seen = Set<(Int, Int)>(), pending: List<(Int, Int)> = [(-1, -1)]
+  while pending.pop() is some((x, y)) {
+    if not (-1 <= x <= width and -1 <= y <= @height()) or seen.has((x, y)) { continue }
+    if region_of(regions, x, y) == inner { return false }
+    if region_of(regions, x, y) == wall { continue }
+    seen.add((x, y))
+    for dy in -1..=1 {
+      for dx in -1..=1 {
+        (a, b) = (y * width + x + dx, (y + dy) * width + x)
+        is_between = region_of(regions, x + dx, y) == wall and region_of(regions, x, y + dy) == wall
+        if not (is_between and links.has((min(a, b), max(a, b)))) { pending.push((x + dx, y + dy)) }
+      }
+    }
+  }
+
+  true
+}
+
+// Returns the innermost region around each region, or 0 for one that nothing surrounds.
+pub fn Sample.parents(self) -> List<Int> {
+  regions = @regions()
+  cells = regions.flat_map(row => row)
+  ids = List.filled_by(Set.of(cells).size, at => at + 1)
+
+  // It takes four cells to surround anything.
+  walls = ids.filter(id => cells.count(cell => cell == id) >= 4)
+  around = ids.map(id => walls.filter(wall => wall != id and @surrounds(regions, wall, id)))
+  around.map(all => all.max_by(wall => around[wall - 1].size) else 0)
+}
