@@ -3,34 +3,47 @@ import cli
 import io
 import system
 import ./picture
+import ./priority
+import ./tracing
+import ./writing
 
 // Turns a grid of labeled cells into nested outlines.
 data Options { command: Command }
 
 type Command =
-  | trace(file: cli.FileOrDash?)  // print the outlines of a grid
+  | trace(file: cli.FileOrDash?, TraceOptions)  // print the outlines of a grid
+
+data TraceOptions {
+  priority: Text = "",  // who connects at a checkerboard corner, highest first
+}
 
 Options is cli.Cli { command as "COMMAND" }
+TraceOptions is cli.Cli { priority as "-p --priority LABELS" }
 
 // Each case holds the message for the user.
-type Failure = invalid_input(Text) | read_failed(Text) | write_failed(Text)
+type Failure = invalid_input(Text) | invalid_option(Text) | read_failed(Text) | write_failed(Text)
 
 fn read_input(file: cli.FileOrDash?) -> Text {
   bytes = io.reader_or_stdin(file?.path()).read_all() catch e { fail Failure.read_failed("{e}") }
   bytes.into_text() else fail Failure.invalid_input("the input isn't UTF-8")
 }
 
-fn print_outlines(file: cli.FileOrDash?) {
+fn print_outlines(file: cli.FileOrDash?, options: TraceOptions) {
+  order = priority.parse(options.priority) catch e {
+    fail Failure.invalid_option("--priority: {e.message()}")
+  }
+
   input = read_input(file)
-  grid = picture.parse(input) catch e { fail Failure.invalid_input(e.message()) }
-  io.with_stdout(add => add("size {grid.width} {grid.height}\n")) catch e {
+  cells = picture.parse(input) catch e { fail Failure.invalid_input(e.message()) }
+  traced = tracing.trace(cells, order)
+  io.with_stdout(add => writing.write(traced, add)) catch e {
     fail Failure.write_failed("the output is incomplete: {e}")
   }
 }
 
 fn run(command: Command) {
   match command {
-    :trace(file) => print_outlines(file)
+    :trace(file, options) => print_outlines(file, options)
   }
 }
 
@@ -43,7 +56,7 @@ fn main() -> u8 {
   run(options.command) catch failure {
     return match failure {
       :invalid_input(message) => report(1, message)
-      :read_failed(message) => report(2, message)
+      :invalid_option(message) | :read_failed(message) => report(2, message)
       :write_failed(message) => report(3, message)
     }
   }

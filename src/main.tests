@@ -9,11 +9,36 @@ fn refusal(exit_code: Int, message: Str) -> CommandResult {
   CommandResult { exit_code, stderr: "outline: {message}\n" }
 }
 
+const checker_outlines = """
+  size 2 2
+
+  border 1 left outside right 2 points 1,0 2,0 2,1
+  border 2 left 2 right 1 points 1,0 1,1 2,1
+  border 3 left 1 right outside points 1,0 0,0 0,1
+  border 4 left 1 right 3 points 0,1 1,1 1,2
+  border 5 left 3 right outside points 0,1 0,2 1,2
+  border 6 left outside right 1 points 2,1 2,2 1,2
+
+  region 1 'a' area 2 outer -3 +2 +6 -4
+  region 2 'b' area 1 outer +1 -2
+  region 3 'b' area 1 outer +4 -5
+
+  """
+
 test "trace reads a file or standard input" with scenarios {
   with_tool(() => {
-    expect run_command("trace checker") == CommandResult { stdout: "size 2 2\n" }
+    expect run_command("trace checker") == CommandResult { stdout: checker_outlines }
     expect run_command("trace", input: "ab\nba\n") == run_command("trace checker")
     expect run_command("trace -", input: "ab\nba\n") == run_command("trace checker")
+  })
+}
+
+test "--priority decides who connects" with scenarios {
+  with_tool(() => {
+    expect run_command("trace checker --priority ab").stdout == checker_outlines
+    expect run_command("trace checker --priority ba").stdout.contains("region 2 'b' area 2 ")
+    expect run_command("trace -p '- b' checker").stdout.contains("region 2 'b' area 2 ")
+    expect run_command("trace checker -p aba") == refusal(2, "--priority: 'a' is listed twice")
   })
 }
 

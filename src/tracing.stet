@@ -1,0 +1,44 @@
+// Traces a picture: its regions first, then the borders between them, and then their rings.
+import ./borders { Border, Terrain }
+import ./grid { Coordinate }
+import ./picture { Label, Picture }
+import ./priority { Priority }
+import ./regions { RegionId, RegionMap }
+import ./rings { Outline }
+
+// All that it takes to draw a picture again.
+pub data Shapes {
+  width: Coordinate,
+  height: Coordinate,
+  borders: List<Border>,
+  labels: Map<RegionId, Label>,
+}
+
+// Both lists start with region 1.
+pub data Tracing { shapes: Shapes, outlines: List<Outline>, areas: List<Int> }
+
+pub fn trace(cells: Picture, priority: Priority) -> Tracing {
+  found_regions = regions.find(cells, priority)
+  terrain = Terrain { cells, priority, map: found_regions.map }
+  found_borders = borders.find(terrain)
+  outlines = rings.assemble(terrain, found_borders)
+  areas = count_cells(found_regions.map, found_regions.labels.size)
+
+  shapes = Shapes {
+    width: cells.width,
+    height: cells.height,
+    borders: found_borders.list,
+    labels: found_regions.labels,
+  }
+
+  Tracing { shapes, outlines, areas }
+}
+
+fn count_cells(map: RegionMap, region_count: Size) -> List<Int> {
+  var areas = List.filled(region_count, 0)
+  for row in map.rows {
+    for region in row { areas[region - 1] += 1 }
+  }
+
+  areas
+}
