@@ -10,6 +10,10 @@ pub type RegionId = Size
 // All that lies beyond the grid counts as one more region.
 pub const outside: RegionId = 0
 
+pub fn region_name(region: RegionId) -> Text {
+  if region == outside { "the outside" } else { "region {region}" }
+}
+
 pub type RegionMap = Grid<RegionId>
 
 pub data Regions { map: RegionMap, labels: Map<RegionId, Label> }
