@@ -1,0 +1,74 @@
+import ./model
+import ./picture
+import ./priority
+import ./writing
+
+test "written shapes read back the same" (seed: u64) {
+  sample = model.random_sample(seed)
+  traced = tracing.trace(picture.parse(sample.text()), priority.parse(sample.priority))
+  var output = List<u8>()
+  writing.write(traced, line => output.extend(line))
+  expect read(output.utf8_lossy()) == traced.shapes
+}
+
+const halves = """
+  size 2 1
+  border 1 left outside right 2 points 1,0 2,0 2,1 1,1
+  border 2 left 2 right 1 points 1,0 1,1
+  border 3 left 1 right outside points 1,0 0,0 0,1 1,1
+  region 1 'a' area 1 outer -3 +2
+  region 2 'b' area 1 outer +1 -2
+  """
+
+// Returns what's wrong with `halves` once `before` is changed to `after`.
+fn problem(before: Str, after: Str) -> Text {
+  expect halves.count(before) == 1
+  _ = read(halves.replace(before, after)) catch e { return e.message() }
+  "nothing"
+}
+
+test "what doesn't change the shapes is free to differ" {
+  (before, after) = each(
+    ("region 2 'b' area 1", "\r\n    region  2\t'b' area 99"),
+    ("'b' area 1", "'b'"),
+    ("2,0 2,1", "2,0 2,0 2,1"),
+    ("-3 +2", "+2 -3"),
+  )
+  expect read(halves.replace(before, after)) == read(halves)
+}
+
+test "a line that doesn't parse is refused" {
+  expect read("\n") fails Error { line: 1, .. }
+  expect problem("size 2 1\n", "") == `line 1: expected "size", but found "border"`
+  expect problem("size 2", "size 0")
+    == `line 1: expected a width from 1 to 4294967295, but found "0"`
+  expect problem("size 2 1", "size 2 4294967296").starts_with("line 1: expected a height")
+  expect problem("size 2 1", "size 2 1 1") == `line 1: expected the end of the line, but found "1"`
+  expect problem("border 2", "edge 2") == `line 3: expected "border" or "region", but found "edge"`
+  expect problem("left 2", "left 0").starts_with("line 3: expected a region's number or")
+  expect problem("2,0", each("2,-1", "2", "2,0,0", "99999999999999999999,0"))
+    .starts_with("line 2: expected a point")
+  expect problem("+1 -2", each("1 -2", "+1 --2", "", "+1 -2 hole"))
+    .starts_with("line 6: expected a border with its direction")
+}
+
+test "numbers are unique" {
+  expect problem("border 3", "border 1") == "line 4: there's already a border 1"
+  expect problem("region 2", "region 1") == "line 6: there's already a region 1"
+}
+
+test "a border follows the grid's lines" {
+  expect problem("2,0 2,1", "2,1") == "line 2: the line from 1,0 to 2,1 is slanted"
+  expect problem("2,0", "3,0") == "line 2: 3,0 is beyond the grid, which ends at 2,1"
+  expect problem("2,1", "2,2") == "line 2: 2,2 is beyond the grid, which ends at 2,1"
+  expect problem("1,0 1,1", each("1,0", "1,0 1,0")) == "line 3: border 2 needs two different points"
+}
+
+test "a region's rings are closed, and have each of its borders once" {
+  expect problem("-3 +2", "-3 +7") == "line 5: there's no border 7"
+  expect problem("-3 +2", "+3 +2") == "line 5: +3 has the outside on its right"
+  expect problem("-3 +2", "-3 +2 hole -3 +2") == "line 5: -3 is used twice"
+  expect problem("-3 +2", "-3") == "line 5: the ring is open: -3 ends at 1,0, but -3 starts at 1,1"
+  expect problem("\nregion 2 'b' area 1 outer +1 -2", "")
+    == "line 2: border 1 names region 2, but isn't in any ring of that region"
+}

@@ -1,0 +1,74 @@
+// Reads the words of one line of an outline file.
+import ./picture { Label }
+
+pub data Error { line: Int, problem: Text }
+
+pub fn Error.message(self) -> Text { "line {@line}: {@problem}" }
+
+pub type Words { pub readonly line: Int, rest: Str }
+
+const blank = ascii_set(" \t")
+
+pub fn Words.new(line: Int, text: Str) -> Words { Words { line, rest: text.trim_start() } }
+
+pub fn Words.error(self, problem: Str) -> Error { Error { line: @line, problem } }
+
+pub fn Words.is_empty(self) -> Bool { @rest.is_empty() }
+
+// Returns the next word, which is empty at the end of the line.
+pub fn Words.peek(self) -> Str { @rest[..@rest.find_in(blank) else @rest.size] }
+
+pub fn Words.skip(edit self) { @skip_bytes(@peek().size) }
+
+fn Words.skip_bytes(edit self, count: Size) { @rest = @rest[count..].trim_start() }
+
+// Returns the error for a next word that isn't what it should be.
+pub fn Words.expected(self, wanted: Str) -> Error {
+  found = if @is_empty() { "the end of the line" } else { "\"{@peek()}\"" }
+  @error("expected {wanted}, but found {found}")
+}
+
+pub fn Words.skip_if(edit self, keyword: Str) -> Bool {
+  if @peek() != keyword { return false }
+  @skip()
+  true
+}
+
+pub fn Words.keyword(edit self, keyword: Str) {
+  if not @skip_if(keyword) { fail @expected("\"{keyword}\"") }
+}
+
+// Reads the next word by `parse`, which returns none if the word isn't what's `wanted`.
+pub fn Words.read<T: Plain>(edit self, wanted: Str, parse: fn(Str) -> T?) -> T {
+  value = parse(@peek()) else fail @expected(wanted)
+  @skip()
+  value
+}
+
+// A label is the one character between two quotes, so even a space or a quote needs no escape.
+pub fn Words.label(edit self) -> Label {
+  if @rest.starts_with("'") and @rest.bytes.decode_char(1) is some((label, size)) {
+    if @rest.get(1 + size) == '\'' {
+      if not picture.is_label(label) { fail @error(picture.not_a_label(label)) }
+      @skip_bytes(size + 2)
+      return label
+    }
+  }
+
+  fail @expected("one character in quotes, such as 'a'")
+}
+
+test "words are split at spaces and tabs, except in a label" {
+  label = each('a', ' ', '\'', '🟥')
+  var words = Words(1, "  first\t'{label}'  12 ")
+  words.keyword("first")
+  expect words.label() == label
+  expect not words.skip_if("1")
+  expect words.read("a number", word => word.to_int()) == 12
+  expect words.is_empty()
+}
+
+test "a label is one visible character in quotes" {
+  var words = Words(7, each("a", "''", "'ab'", "'a", "'\t'", ""))
+  expect words.label() fails Error { line: 7, .. }
+}
