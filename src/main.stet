@@ -2,8 +2,10 @@
 import cli
 import io
 import system
+import ./filling
 import ./picture
 import ./priority
+import ./reading
 import ./tracing
 import ./writing
 
@@ -12,6 +14,7 @@ data Options { command: Command }
 
 type Command =
   | trace(file: cli.FileOrDash?, TraceOptions)  // print the outlines of a grid
+  | fill(file: cli.FileOrDash?)                 // print the grid that some outlines describe
 
 data TraceOptions {
   priority: Text = "",  // who connects at a checkerboard corner, highest first
@@ -36,14 +39,22 @@ fn print_outlines(file: cli.FileOrDash?, options: TraceOptions) {
   input = read_input(file)
   cells = picture.parse(input) catch e { fail Failure.invalid_input(e.message()) }
   traced = tracing.trace(cells, order)
-  io.with_stdout(add => writing.write(traced, add)) catch e {
-    fail Failure.write_failed("the output is incomplete: {e}")
-  }
+  io.with_stdout(add => writing.write(traced, add)) catch e { fail lost_output(e) }
 }
+
+fn print_grid(file: cli.FileOrDash?) {
+  input = read_input(file)
+  shapes = reading.read(input) catch e { fail Failure.invalid_input(e.message()) }
+  cells = filling.fill(shapes) catch e { fail Failure.invalid_input(e.message()) }
+  io.with_stdout(add => add(picture.to_text(cells))) catch e { fail lost_output(e) }
+}
+
+fn lost_output(error: io.Error) -> Failure { :write_failed("the output is incomplete: {error}") }
 
 fn run(command: Command) {
   match command {
     :trace(file, options) => print_outlines(file, options)
+    :fill(file) => print_grid(file)
   }
 }
 

@@ -1,5 +1,6 @@
 // These tests run the real main on a simulated machine.
 import server/scenarios { CommandResult, run_command, start_command }
+import ./model
 
 fn with_tool(scene: fn()) {
   scenarios.run(main, autostart: false, files: [("checker", "ab\nba\n")], scene)
@@ -52,6 +53,73 @@ test "trace says what's wrong with its input" with scenarios {
     expect run_command("trace", input: [0xff]) == refusal(1, "the input isn't UTF-8")
     expect run_command("trace missing") == refusal(2, "\"missing\": no such file or folder")
   })
+}
+
+fn refilled(text: Str, listed: Str) -> CommandResult {
+  run_command("fill", input: run_command("trace -p '{listed}'", input: text).stdout)
+}
+
+test "fill gives back what trace was given" (seed: u64) with scenarios {
+  sample = model.random_sample(seed)
+  with_tool(() => {
+    expect refilled(sample.text(), sample.priority) == CommandResult { stdout: sample.text() }
+  })
+}
+
+test "labels that look like the format's own marks come back too" with scenarios {
+  text = each(" \n", "' \n '\n", "+-,\\\n\"1🟥\u{a0}\n")
+  with_tool(() => expect refilled(text, "") == CommandResult { stdout: text })
+}
+
+// The outlines of an island b in a sea of dots, five cells by three.
+fn island(points: Str) -> Text {
+  """
+    size 5 3
+    region 7 '.' outer +10 hole -20
+    region 9 'b' outer +20
+    border 10 left outside right 7 points 0,0 5,0 5,3 0,3 0,0
+    border 20 left 7 right 9 points {points}
+    """
+}
+
+test "moving one border changes the regions on both of its sides" with scenarios {
+  with_tool(() => {
+    expect run_command("fill", input: island("1,1 2,1 2,2 1,2 1,1"))
+      == CommandResult { stdout: ".....\n.b...\n.....\n" }
+    expect run_command("fill", input: island("1,1 4,1 4,2 1,2 1,1"))
+      == CommandResult { stdout: ".....\n.bbb.\n.....\n" }
+  })
+}
+
+test "fill says what's wrong with an edit, and prints no grid" with scenarios {
+  with_tool(() => {
+    expect run_command("fill", input: island("1,1 2,1 2,2 1,2"))
+      == refusal(1, "line 2: the ring is open: -20 ends at 1,1, but -20 starts at 1,2")
+    expect run_command("fill", input: island("1,1 5,1 5,2 1,2 1,1"))
+      == refusal(1, "the edge from 5,1 to 5,2 is on more than one border, or twice on one")
+
+    // This island is inside out, so it runs on to the frame.
+    expect run_command("fill", input: island("1,1 1,2 2,2 2,1 1,1"))
+      == refusal(1, "cell 4,1 is in both region 9 and region 7")
+    expect run_command("fill", input: checker_outlines.replace("size 2", "size 3"))
+      == refusal(1, "cell 2,0 is in no region")
+  })
+}
+
+// No change of one byte can move a shape and leave it closed, since each point is on two lines.
+test "damaged outlines are refused, or still give the same grid" {
+  for at in 0..checker_outlines.size {
+    is_label = at > 0 and checker_outlines[at - 1] == '\''
+    for byte in "0123 9+-,'x\n".bytes {
+      var damaged = copy checker_outlines.bytes
+      damaged[at] = byte
+      cells = filling.fill(reading.read(damaged.utf8_lossy())) catch _ { continue }
+      expect is_label or picture.to_text(cells) == "ab\nba\n"
+    }
+
+    cells = filling.fill(reading.read(checker_outlines[..at])) catch _ { continue }
+    expect picture.to_text(cells) == "ab\nba\n"
+  }
 }
 
 test "a reader that goes away ends the tool with 141" with scenarios {
