@@ -32,6 +32,10 @@ pub fn Grid.get(self, cell: Cell) -> T? {
 
 pub fn Grid.set(edit self, cell: Cell, value: T) {
   require @has(cell)
+  claim @width == old @width and @height == old @height
+  claim every other: Cell {
+    @get(other) == if other == cell { value } else { (old self).get(other) }
+  }
 
   @rows[cell.y][cell.x] = value
 }

@@ -20,10 +20,51 @@ pub data Regions { map: RegionMap, labels: Map<RegionId, Label> }
 
 pub fn region_at(map: RegionMap, cell: Cell) -> RegionId { map.get(cell) else outside }
 
+// Cells that connect are in the same region.
+pub spec fn keeps_together(map: RegionMap, cells: Picture, priority: Priority) -> Bool {
+  every a: Cell {
+    every b: Cell {
+      if priority.connects(cells, a, b) { region_at(map, a) == region_at(map, b) }
+    }
+  }
+}
+
+// Any two cells that share a region in `map` share one in `other` too.
+pub spec fn is_finer(map: RegionMap, other: RegionMap) -> Bool {
+  every a: Cell {
+    every b: Cell {
+      if region_at(map, a) != outside and region_at(map, a) == region_at(map, b) {
+        region_at(other, a) == region_at(other, b)
+      }
+    }
+  }
+}
+
+// Each cell is in a region that has the cell's label.
+pub spec fn shows(map: RegionMap, labels: Map<RegionId, Label>, cells: Picture) -> Bool {
+  map.width == cells.width and map.height == cells.height and every cell: Cell {
+    if cells.has(cell) {
+      region_at(map, cell) != outside and labels.get(region_at(map, cell)) == cells.get(cell)
+    }
+  }
+}
+
 pub fn find(cells: Picture, priority: Priority) -> Regions {
+  claim shows(result.map, result.labels, cells)
+  claim keeps_together(result.map, cells, priority)
+
+  // Two cells share a region only if they have to, which is when a chain of connections joins them.
+  claim every other: RegionMap {
+    if keeps_together(other, cells, priority) { is_finer(result.map, other) }
+  }
+
   var map = Grid.filled(cells.width, cells.height, outside), labels = Map<RegionId, Label>()
   for y in 0..Int(cells.height) {
+    invariant is_done_before(0, y, map, labels, cells, priority)
+
     for x in 0..Int(cells.width) {
+      invariant is_done_before(x, y, map, labels, cells, priority)
+
       if map.rows[y][x] == outside {
         id = labels.size + 1
         labels[id] = cells.rows[y][x]
@@ -35,13 +76,98 @@ pub fn find(cells: Picture, priority: Priority) -> Regions {
   Regions { map, labels }
 }
 
+// The cells before x,y have a region, and every region so far is whole.
+spec fn is_done_before(
+  x: Int,
+  y: Int,
+  map: RegionMap,
+  labels: Map<RegionId, Label>,
+  cells: Picture,
+  priority: Priority,
+) -> Bool {
+  map.width == cells.width
+    and map.height == cells.height
+    and (every id, _ in labels { id <= labels.size })
+    and (every cell: Cell {
+      if region_at(map, cell) == outside {
+        not cells.has(cell) or cell.y > y or (cell.y == y and cell.x >= x)
+      } else {
+        labels.get(region_at(map, cell)) == cells.get(cell)
+      }
+    })
+    and keeps_together(map, cells, priority)
+    and every other: RegionMap {
+      if keeps_together(other, cells, priority) { is_finer(map, other) }
+    }
+}
+
+// `map` differs from `before` only in cells that had no region, and that `first` leads to.
+spec fn has_spread(
+  before: RegionMap,
+  map: RegionMap,
+  cells: Picture,
+  priority: Priority,
+  first: Cell,
+  id: RegionId,
+) -> Bool {
+  map.width == before.width
+    and map.height == before.height
+    and region_at(map, first) == id
+    and (every cell: Cell {
+      if region_at(map, cell) == id {
+        region_at(before, cell) == outside and cells.get(cell) == cells.get(first)
+      } else {
+        region_at(map, cell) == region_at(before, cell)
+      }
+    })
+    and every other: RegionMap {
+      if keeps_together(other, cells, priority) {
+        every cell: Cell {
+          if region_at(map, cell) == id { region_at(other, cell) == region_at(other, first) }
+        }
+      }
+    }
+}
+
 // Gives `id` to every cell that's connected to `first`. Cells that have no region yet hold
 // `outside`.
 fn flood(edit map: RegionMap, cells: Picture, priority: Priority, first: Cell, id: RegionId) {
+  proved require map.width == cells.width, map.height == cells.height, map.get(first) == outside
+  proved require id != outside, every cell: Cell { region_at(map, cell) != id }
+  proved require keeps_together(map, cells, priority)
+  claim has_spread(old map, map, cells, priority, first, id)
+  claim keeps_together(map, cells, priority)
+
   map.set(first, id)
   var pending: List<Cell> = [first]
   while pending.pop() is some(cell) {
-    for neighbor in neighbors(cell) {
+    invariant has_spread(old map, map, cells, priority, first, id)
+    invariant every waiting in pending { region_at(map, waiting) == id }
+    invariant every a: Cell {
+      every b: Cell {
+        if region_at(map, a) == id and priority.connects(cells, a, b) {
+          region_at(map, b) == id or pending.has(a)
+        }
+      }
+    }
+
+    around = neighbors(cell)
+    for at, neighbor in around {
+      invariant has_spread(old map, map, cells, priority, first, id)
+      invariant region_at(map, cell) == id
+      invariant every waiting in pending { region_at(map, waiting) == id }
+      invariant every i in 0..at {
+        if priority.connects(cells, cell, around[i]) { region_at(map, around[i]) == id }
+      }
+
+      invariant every a: Cell {
+        every b: Cell {
+          if region_at(map, a) == id and priority.connects(cells, a, b) {
+            region_at(map, b) == id or pending.has(a) or a == cell
+          }
+        }
+      }
+
       if map.get(neighbor) == outside and priority.connects(cells, cell, neighbor) {
         map.set(neighbor, id)
         pending.push(neighbor)
