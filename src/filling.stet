@@ -1,10 +1,11 @@
 // Draws a picture from its shapes. People edit those, so nothing about them is taken on trust.
-import ./borders { Border, divides }
+import ./borders { Border, describes, divides, has_edges_before, is_true_to, times_stored }
 import ./grid { Cell, Coordinate, Grid }
 import ./picture { Label, Picture }
-import ./regions { RegionId, RegionMap, outside, region_at, region_name }
+import ./priority { Priority }
+import ./regions { RegionId, RegionMap, outside, region_at, region_name, shows }
 import ./steps { Edge, Step }
-import ./tracing { Shapes }
+import ./tracing { Shapes, depicts }
 
 pub type Error =
   | stored_twice(Step)
@@ -31,7 +32,23 @@ fn edge_name(step: Step) -> Text { "the edge from {step.start()} to {step.end()}
 // For each edge that's on a border, the region below it or to the east of it.
 type Crossings = Map<Edge, RegionId>
 
+// Filling a picture's outlines never fails, and gives back that picture.
+pub proof fn round_trip(cells: Picture, priority: Priority) {
+  claim if tracing.trace(cells, priority) returns traced { fill(traced.shapes) == cells }
+}
+
 pub fn fill(shapes: Shapes) -> Picture {
+  // It draws nothing but what the shapes say, and draws any shapes that agree with each other.
+  claim if succeeds {
+    any map: RegionMap { depicts(shapes, map, result) }
+  }
+
+  claim every map: RegionMap {
+    every cells: Picture {
+      if depicts(shapes, map, cells) { succeeds and result == cells }
+    }
+  }
+
   crossings = list_crossings(shapes.borders)
   map = scan_rows(shapes.width, shapes.height, crossings)
   check_sides(map, shapes.borders)
@@ -39,10 +56,41 @@ pub fn fill(shapes: Shapes) -> Picture {
   label_cells(map, shapes.labels)
 }
 
+// Each crossing leads to the region that `map` has there.
+spec fn leads_into(crossings: Crossings, map: RegionMap) -> Bool {
+  every edge, region in crossings { region == region_at(map, Cell { x: edge.x, y: edge.y }) }
+}
+
 fn list_crossings(list: [Border]) -> Crossings {
+  claim if succeeds {
+    every edge: Edge { times_stored(list, edge) == Int(result.has(edge)) }
+  }
+
+  claim every map: RegionMap {
+    if describes(list, map) { succeeds and leads_into(result, map) }
+  }
+
   var crossings = Map<Edge, RegionId>()
-  for border in list {
-    for step in border.steps {
+  for index, border in list {
+    invariant every edge: Edge {
+      times_stored(list[..index], edge) == Int(crossings.has(edge))
+    }
+
+    invariant every map: RegionMap {
+      if describes(list, map) { leads_into(crossings, map) }
+    }
+
+    for at, step in border.steps {
+      invariant every edge: Edge {
+        times_stored(list[..index], edge) + border.steps[..at].count(done => done.edge() == edge)
+          == Int(crossings.has(edge))
+      }
+
+      invariant every map: RegionMap {
+        if describes(list, map) { leads_into(crossings, map) }
+      }
+
+      prove if crossings.has(step.edge()) { times_stored(list, step.edge()) >= 2 }
       if crossings.has(step.edge()) { fail Error.stored_twice(step) }
       crossings[step.edge()] = if step.heading is :east | :north {
         border.right
@@ -55,13 +103,53 @@ fn list_crossings(list: [Border]) -> Crossings {
   crossings
 }
 
+// `map` has this size and no gaps, and `crossings` has each place where its region changes.
+spec fn is_mapped_by(map: RegionMap, width: Int, height: Int, crossings: Crossings) -> Bool {
+  map.width == width
+    and map.height == height
+    and leads_into(crossings, map)
+    and (every cell: Cell {
+      if map.has(cell) { region_at(map, cell) != outside }
+    })
+    and every edge: Edge {
+      if divides(map, edge.forward()) { crossings.has(edge) }
+    }
+}
+
 // Goes along each row, and changes region at each border. It stops at the first gap, so a mistyped
 // size doesn't use up memory.
 fn scan_rows(width: Coordinate, height: Coordinate, crossings: Crossings) -> RegionMap {
+  claim if succeeds { result.width == width and result.height == height }
+  claim if succeeds {
+    every row in result.rows {
+      every region in row { region != outside }
+    }
+  }
+
+  claim every map: RegionMap {
+    if is_mapped_by(map, width, height, crossings) { succeeds and result == map }
+  }
+
   var rows = List<List<RegionId>>()
   for y in 0..height {
+    invariant rows.size == y
+    invariant every done in rows {
+      done.size == width and every id in done { id != outside }
+    }
+
+    invariant every map: RegionMap {
+      if is_mapped_by(map, width, height, crossings) { rows == map.rows[..y] }
+    }
+
     var row = List<RegionId>(), region = outside
     for x in 0..width {
+      invariant row.size == x and every id in row { id != outside }
+      invariant every map: RegionMap {
+        if is_mapped_by(map, width, height, crossings) {
+          row == map.rows[y][..x] and region == region_at(map, Cell { x: x - 1, y })
+        }
+      }
+
       region = crossings.get(Edge { x, y, is_vertical: true }) else region
       if region == outside { fail Error.gap(Cell { x, y }) }
       row.push(region)
@@ -74,6 +162,8 @@ fn scan_rows(width: Coordinate, height: Coordinate, crossings: Crossings) -> Reg
 }
 
 fn check_sides(map: RegionMap, list: [Border]) {
+  claim succeeds == every border in list { is_true_to(border, map) }
+
   for border in list {
     for step in border.steps {
       if border.left == border.right { fail Error.same_sides(step) }
@@ -89,23 +179,57 @@ fn check_cell(map: RegionMap, cell: Cell, named: RegionId) {
 }
 
 fn check_no_border_is_missing(map: RegionMap, crossings: Crossings) {
-  for y in 0..=map.height {
-    for x in 0..=map.width {
-      for is_vertical in [false, true] {
-        edge = Edge { x, y, is_vertical }
-        if divides(map, edge.forward()) and not crossings.has(edge) {
-          fail Error.no_border(edge.forward())
-        }
-      }
+  claim succeeds == every edge: Edge {
+    if divides(map, edge.forward()) { crossings.has(edge) }
+  }
+
+  for y in 0..Int(map.height) + 1 {
+    invariant has_edges_before(0, y, crossings, map)
+
+    for x in 0..Int(map.width) + 1 {
+      invariant has_edges_before(x, y, crossings, map)
+
+      check_edge(map, crossings, Edge { x: Coordinate(x), y: Coordinate(y), is_vertical: false })
+      check_edge(map, crossings, Edge { x: Coordinate(x), y: Coordinate(y), is_vertical: true })
     }
   }
 }
 
+fn check_edge(map: RegionMap, crossings: Crossings, edge: Edge) {
+  if divides(map, edge.forward()) and not crossings.has(edge) {
+    fail Error.no_border(edge.forward())
+  }
+}
+
 fn label_cells(map: RegionMap, labels: Map<RegionId, Label>) -> Picture {
+  claim if succeeds {
+    result.width == map.width and result.height == map.height and every y, row in map.rows {
+      every x, region in row { labels.get(region) == result.rows[y][x] }
+    }
+  }
+
+  claim every cells: Picture {
+    if shows(map, labels, cells) { succeeds and result == cells }
+  }
+
   var rows = List<List<Label>>()
-  for regions_in_row in map.rows {
+  for y, regions_in_row in map.rows {
+    invariant every cells: Picture {
+      if shows(map, labels, cells) { rows == cells.rows[..y] }
+    }
+
     var row = List<Label>()
-    for region in regions_in_row {
+    for x, region in regions_in_row {
+      invariant every cells: Picture {
+        if shows(map, labels, cells) { row == cells.rows[y][..x] }
+      }
+
+      prove every cells: Picture {
+        if shows(map, labels, cells) { labels.get(region) == cells.rows[y][x] }
+      } by {
+        label_of_cell(map, labels, cells, Cell { x, y })
+      }
+
       row.push(labels.get(region) else fail Error.no_label(region))
     }
 
@@ -113,4 +237,10 @@ fn label_cells(map: RegionMap, labels: Map<RegionId, Label>) -> Picture {
   }
 
   Grid.of_rows(map.width, map.height, rows)
+}
+
+proof fn label_of_cell(map: RegionMap, labels: Map<RegionId, Label>, cells: Picture, cell: Cell) {
+  require shows(map, labels, cells), map.has(cell)
+
+  claim labels.get(map.rows[cell.y][cell.x]) == cells.rows[cell.y][cell.x]
 }

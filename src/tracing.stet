@@ -17,7 +17,17 @@ pub data Shapes {
 // Both lists start with region 1.
 pub data Tracing { shapes: Shapes, outlines: List<Outline>, areas: List<Int> }
 
+// The shapes are those of `cells`, whose regions are as in `map`.
+pub spec fn depicts(shapes: Shapes, map: RegionMap, cells: Picture) -> Bool {
+  shapes.width == map.width
+    and shapes.height == map.height
+    and borders.describes(shapes.borders, map)
+    and regions.shows(map, shapes.labels, cells)
+}
+
 pub fn trace(cells: Picture, priority: Priority) -> Tracing {
+  claim depicts(result.shapes, regions.find(cells, priority).map, cells)
+
   found_regions = regions.find(cells, priority)
   terrain = Terrain { cells, priority, map: found_regions.map }
   found_borders = borders.find(terrain)
