@@ -26,7 +26,10 @@ pub spec fn depicts(shapes: Shapes, map: RegionMap, cells: Picture) -> Bool {
 }
 
 pub fn trace(cells: Picture, priority: Priority) -> Tracing {
-  claim depicts(result.shapes, regions.find(cells, priority).map, cells)
+  spec map = regions.find(cells, priority).map
+  claim depicts(result.shapes, map, cells)
+  claim result.areas.size == result.shapes.labels.size
+  claim every index, area in result.areas { area == cell_count(map.rows, index + 1) }
 
   found_regions = regions.find(cells, priority)
   terrain = Terrain { cells, priority, map: found_regions.map }
@@ -44,10 +47,25 @@ pub fn trace(cells: Picture, priority: Priority) -> Tracing {
   Tracing { shapes, outlines, areas }
 }
 
+pub spec fn cell_count(rows: [List<RegionId>], region: Int) -> Int {
+  rows.sum(row => row.count(id => id == region))
+}
+
 fn count_cells(map: RegionMap, region_count: Size) -> List<Int> {
+  claim result.size == region_count
+  claim every index, area in result { area == cell_count(map.rows, index + 1) }
+
   var areas = List.filled(region_count, 0)
-  for row in map.rows {
-    for region in row { areas[region - 1] += 1 }
+  for y, row in map.rows {
+    invariant every index, area in areas { area == cell_count(map.rows[..y], index + 1) }
+
+    for x, region in row {
+      invariant every index, area in areas {
+        area == cell_count(map.rows[..y], index + 1) + row[..x].count(id => id == index + 1)
+      }
+
+      areas[region - 1] += 1
+    }
   }
 
   areas
