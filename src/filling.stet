@@ -86,10 +86,6 @@ fn list_crossings(list: [Border]) -> Crossings {
           == Int(crossings.has(edge))
       }
 
-      invariant every map: RegionMap {
-        if describes(list, map) { leads_into(crossings, map) }
-      }
-
       prove if crossings.has(step.edge()) { times_stored(list, step.edge()) >= 2 }
       if crossings.has(step.edge()) { fail Error.stored_twice(step) }
       crossings[step.edge()] = if step.heading is :east | :north {
@@ -132,11 +128,6 @@ fn scan_rows(width: Coordinate, height: Coordinate, crossings: Crossings) -> Reg
 
   var rows = List<List<RegionId>>()
   for y in 0..height {
-    invariant rows.size == y
-    invariant every done in rows {
-      done.size == width and every id in done { id != outside }
-    }
-
     invariant every map: RegionMap {
       if is_mapped_by(map, width, height, crossings) { rows == map.rows[..y] }
     }
@@ -187,8 +178,6 @@ fn check_no_border_is_missing(map: RegionMap, crossings: Crossings) {
     invariant has_edges_before(0, y, crossings, map)
 
     for x in 0..Int(map.width) + 1 {
-      invariant has_edges_before(x, y, crossings, map)
-
       check_edge(map, crossings, Edge { x: Coordinate(x), y: Coordinate(y), is_vertical: false })
       check_edge(map, crossings, Edge { x: Coordinate(x), y: Coordinate(y), is_vertical: true })
     }

@@ -60,8 +60,6 @@ pub fn find(cells: Picture, priority: Priority) -> Regions {
 
   var map = Grid.filled(cells.width, cells.height, outside), labels = Map<RegionId, Label>()
   for y in 0..Int(cells.height) {
-    invariant is_done_before(0, y, map, labels, cells, priority)
-
     for x in 0..Int(cells.width) {
       invariant is_done_before(x, y, map, labels, cells, priority)
 

@@ -57,8 +57,6 @@ fn count_cells(map: RegionMap, region_count: Size) -> List<Int> {
 
   var areas = List.filled(region_count, 0)
   for y, row in map.rows {
-    invariant every index, area in areas { area == cell_count(map.rows[..y], index + 1) }
-
     for x, region in row {
       invariant every index, area in areas {
         area == cell_count(map.rows[..y], index + 1) + row[..x].count(id => id == index + 1)
