@@ -66,6 +66,17 @@ pub proof fn connecting_is_mutual(priority: Priority, labels: Picture, a: Cell, 
   claim priority.connects(labels, a, b) == priority.connects(labels, b, a)
 }
 
+// Like cells that share an edge always connect, and cells that are unlike or apart never do.
+pub proof fn edge_rule(priority: Priority, labels: Picture, a: Cell, b: Cell) {
+  require labels.has(a), labels.has(b)
+
+  spec is_alike = labels.rows[a.y][a.x] == labels.rows[b.y][b.x]
+  spec across = (a.x - b.x).abs()
+  spec down = (a.y - b.y).abs()
+  claim if is_alike and across + down == 1 { priority.connects(labels, a, b) }
+  claim if not is_alike or across > 1 or down > 1 { not priority.connects(labels, a, b) }
+}
+
 // This is about the corner between the cells  a b
 //                                             c d
 pub proof fn corner_rule(priority: Priority, labels: Picture, a: Cell, b: Cell, c: Cell, d: Cell) {

@@ -66,6 +66,25 @@ pub fn Step.right_cell(self) -> Cell {
 
 pub fn Step.left_cell(self) -> Cell { @reversed().right_cell() }
 
+// The claims about borders rest on these helpers. A step is one cell long, and the centers of its
+// two cells are half a cell to the left and to the right of its middle.
+pub proof fn cells_are_beside(step: Step) {
+  spec from = step.start()
+  spec to = step.end()
+  claim (to.x - from.x).abs() + (to.y - from.y).abs() == 1
+  claim 2 * step.right_cell().x + 1 == from.x + to.x - (to.y - from.y)
+  claim 2 * step.right_cell().y + 1 == from.y + to.y + (to.x - from.x)
+  claim 2 * step.left_cell().x + 1 == from.x + to.x + (to.y - from.y)
+  claim 2 * step.left_cell().y + 1 == from.y + to.y - (to.x - from.x)
+}
+
+// Two steps have the same edge just when they join the same two points.
+pub proof fn edges_are_distinct(a: Step, b: Step) {
+  spec is_same_way = a.start() == b.start() and a.end() == b.end()
+  spec is_other_way = a.start() == b.end() and a.end() == b.start()
+  claim (a.edge() == b.edge()) == (is_same_way or is_other_way)
+}
+
 pub fn ahead_of(cell: Cell, heading: Heading) -> Cell {
   Cell { x: cell.x + heading.dx, y: cell.y + heading.dy }
 }
