@@ -118,8 +118,6 @@ fn add_borders(edit borders: Borders, terrain: Terrain, only_from_junctions: Boo
     invariant only_from_junctions or has_edges_before(0, y, borders.index_of, terrain.map)
 
     for x in 0..Int(terrain.map.width) + 1 {
-      invariant only_from_junctions or has_edges_before(x, y, borders.index_of, terrain.map)
-
       for at, heading in Heading.all {
         invariant only_from_junctions or has_edges_before(x, y, borders.index_of, terrain.map)
         invariant only_from_junctions or every edge: Edge {

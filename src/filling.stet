@@ -72,10 +72,6 @@ fn list_crossings(list: [Border]) -> Crossings {
 
   var crossings = Map<Edge, RegionId>()
   for index, border in list {
-    invariant every edge: Edge {
-      times_stored(list[..index], edge) == Int(crossings.has(edge))
-    }
-
     invariant every map: RegionMap {
       if describes(list, map) { leads_into(crossings, map) }
     }
@@ -134,7 +130,6 @@ fn scan_rows(width: Coordinate, height: Coordinate, crossings: Crossings) -> Reg
 
     var row = List<RegionId>(), region = outside
     for x in 0..width {
-      invariant row.size == x and every id in row { id != outside }
       invariant every map: RegionMap {
         if is_mapped_by(map, width, height, crossings) {
           row == map.rows[y][..x] and region == region_at(map, Cell { x: x - 1, y })

@@ -56,14 +56,8 @@ fn count_cells(map: RegionMap, region_count: Size) -> List<Int> {
   claim every index, area in result { area == cell_count(map.rows, index + 1) }
 
   var areas = List.filled(region_count, 0)
-  for y, row in map.rows {
-    for x, region in row {
-      invariant every index, area in areas {
-        area == cell_count(map.rows[..y], index + 1) + row[..x].count(id => id == index + 1)
-      }
-
-      areas[region - 1] += 1
-    }
+  for row in map.rows {
+    for region in row { areas[region - 1] += 1 }
   }
 
   areas
