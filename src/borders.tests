@@ -62,7 +62,7 @@ fn check_borders(sample: Sample) {
 }
 
 test "borders match the model on every small picture" {
-  model.each_sample(3, 3, "bca", check_borders)
+  model.each_sample(3, 3, "abc", each("bca", "c"), check_borders)
 }
 
 test "borders match the model on larger pictures" (seed: u64) {

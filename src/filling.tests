@@ -10,8 +10,11 @@ fn check_round_trip(sample: Sample) {
 }
 
 test "filling gives back every small picture" {
-  model.each_sample(3, 3, "bca", check_round_trip)
-  model.each_sample(4, 3, "ba", check_round_trip)
+  model.each_sample(3, 3, "abc", each("bca", "c"), check_round_trip)
+}
+
+test "filling gives back every small picture of two labels" {
+  model.each_sample(4, 3, "ab", "ba", check_round_trip)
 }
 
 test "filling gives back larger pictures" (seed: u64) {

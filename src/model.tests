@@ -1,7 +1,7 @@
 // A slow, plain model of the spec, and pictures to try it on. It calls none of the program's code.
 import random
 
-// A picture in ASCII, and a priority list that has all of its labels.
+// A picture in ASCII, and a priority list, which may lack some of its labels and have others.
 pub data Sample { rows: List<Text>, priority: Text }
 
 pub fn Sample.text(self) -> Text { @rows.join("\n") + "\n" }
@@ -14,9 +14,15 @@ fn sample(width: Int, labels: [Char], priority: Str) -> Sample {
   Sample { rows, priority }
 }
 
-// Calls `check` with every picture of this size that can be made of the labels in `priority`.
-pub fn each_sample<E>(width: Int, height: Int, priority: Str, check: fn(Sample) fails E) {
-  labels = priority.char_list()
+// Calls `check` with every picture of this size that can be made of the labels in `palette`.
+pub fn each_sample<E>(
+  width: Int,
+  height: Int,
+  palette: Str,
+  priority: Str,
+  check: fn(Sample) fails E,
+) {
+  labels = palette.char_list()
   for number in 0..labels.size.pow(width * height) {
     cells = List.filled_by(width * height, at => labels[number / labels.size.pow(at) % labels.size])
     check(sample(width, cells, priority))
@@ -43,7 +49,10 @@ pub fn random_sample(seed: u64) -> Sample {
     }
   }
 
+  // The priority list may be empty, partial or whole, and no picture has the label z.
+  labels.push('z')
   rng.shuffle(edit labels)
+  labels.truncate(rng.below(labels.size + 1))
   sample(width, cells, labels.map(label => "{label}").join(""))
 }
 
@@ -59,7 +68,9 @@ fn Sample.links(self) -> List<(Int, Int)> {
     if has_right and cells[at] == cells[right] { links.push((at, right)) }
     if has_below and cells[at] == cells[below] { links.push((at, below)) }
     if has_right and has_below and cells[at] == cells[across] and cells[right] == cells[below] {
-      winner = @priority.bytes.first_where(label => label == cells[at] or label == cells[right])
+      first_listed =
+        @priority.bytes.first_where(label => label == cells[at] or label == cells[right])
+      winner = first_listed else min(cells[at], cells[right])
       links.push(if winner == cells[at] { (at, across) } else { (right, below) })
     }
   }
@@ -154,4 +165,21 @@ pub fn Sample.parents(self) -> List<Int> {
   walls = ids.filter(id => cells.count(cell => cell == id) >= 4)
   around = ids.map(id => walls.filter(wall => wall != id and @surrounds(regions, wall, id)))
   around.map(all => all.max_by(wall => around[wall - 1].size) else 0)
+}
+
+test "random samples have checkerboards with no, one and two listed labels" {
+  var listed_counts = Set<Int>()
+  for seed in 0..50 {
+    drawn = random_sample(u64(seed))
+    cells = drawn.rows.join("")
+    for (from, to) in drawn.links() {
+      if to == from + drawn.width() + 1 and cells[from] != cells[from + 1] {
+        listed_counts.add(
+          drawn.priority.bytes.count(label => cells.bytes[from..from + 2].has(label))
+        )
+      }
+    }
+  }
+
+  expect listed_counts == Set.of([0, 1, 2])
 }

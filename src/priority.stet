@@ -46,6 +46,13 @@ pub proof fn first_listed_wins(priority: Priority, place: Size, other: Label) {
   claim priority.outranks(priority.listed[place], other)
 }
 
+// Of two labels that aren't listed, the one with the lower code point wins.
+pub proof fn lower_unlisted_wins(priority: Priority, a: Label, b: Label) {
+  require not priority.listed.has(a), not priority.listed.has(b)
+
+  claim priority.outranks(a, b) == (Int(a) < Int(b))
+}
+
 // Returns whether two cells are directly part of the same shape: they have the same label, and
 // either share an edge or win a checkerboard corner.
 pub fn Priority.connects(self, labels: Picture, a: Cell, b: Cell) -> Bool {

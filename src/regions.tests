@@ -18,7 +18,7 @@ fn check_regions(sample: Sample) {
 }
 
 test "regions match the model on every small picture" {
-  model.each_sample(3, 3, "bca", check_regions)
+  model.each_sample(3, 3, "abc", each("bca", "c"), check_regions)
 }
 
 test "regions match the model on larger pictures" (seed: u64) {

@@ -73,7 +73,7 @@ fn check_outlines(sample: Sample) {
 }
 
 test "outlines match the model on every small picture" {
-  model.each_sample(3, 3, "bca", check_outlines)
+  model.each_sample(3, 3, "abc", each("bca", "c"), check_outlines)
 }
 
 test "outlines match the model on larger pictures" (seed: u64) {
