@@ -1,4 +1,5 @@
 // Walks the edges between regions, and breaks them into borders at junctions.
+import ./corners { is_unbroken }
 import ./picture { Picture }
 import ./priority { Priority }
 import ./regions { RegionId, RegionMap, region_at }
@@ -26,11 +27,6 @@ pub spec fn is_true_to(border: Border, map: RegionMap) -> Bool {
   }
 }
 
-pub spec fn is_unbroken(border: Border) -> Bool {
-  border.steps.size > 0
-    and every at in 1..border.steps.size { border.steps[at].start() == border.steps[at - 1].end() }
-}
-
 pub spec fn times_stored(list: [Border], edge: Edge) -> Int {
   list.sum(border => border.steps.count(step => step.edge() == edge))
 }
@@ -44,7 +40,7 @@ pub spec fn describes(list: [Border], map: RegionMap) -> Bool {
 
 // What's been found so far is right, though there may be more to find.
 spec fn Borders.is_sound(self, map: RegionMap) -> Bool {
-  (every border in @list { is_true_to(border, map) and is_unbroken(border) })
+  (every border in @list { is_true_to(border, map) and is_unbroken(border.steps) })
     and (every edge: Edge { times_stored(@list, edge) == Int(@index_of.has(edge)) })
     and every edge, _ in @index_of { divides(map, edge.forward()) }
 }
@@ -88,7 +84,7 @@ fn Terrain.starts_at_junction(self, step: Step) -> Bool { @next_along(step.rever
 
 pub fn find(terrain: Terrain) -> Borders {
   claim describes(result.list, terrain.map)
-  claim every border in result.list { is_unbroken(border) }
+  claim every border in result.list { is_unbroken(border.steps) }
 
   var borders = Borders {}
   add_borders(edit borders, terrain, only_from_junctions: true)
@@ -175,15 +171,4 @@ fn add_border(edit borders: Borders, terrain: Terrain, first: Step) {
     right: right_of(terrain.map, first),
     steps: path,
   })
-}
-
-// Returns the border's two ends, and each point between them where it turns.
-pub fn Border.corners(self) -> List<Point> {
-  var points = List<Point>()
-  for at, step in @steps {
-    if at == 0 or step.heading != @steps[at - 1].heading { points.push(step.start()) }
-  }
-
-  if @steps.last() is some(last) { points.push(last.end()) }
-  points
 }

@@ -9,7 +9,7 @@ fn borders_of(text: Str, listed: Str) -> List<Border> {
 
 fn described(text: Str, listed: Str) -> List<Text> {
   borders_of(text, listed).map(border => {
-    "{border.left}|{border.right} {border.corners().map(point => "{point}").join(" ")}"
+    "{border.left}|{border.right} {corners.of_path(border.steps).map(point => "{point}").join(" ")}"
   })
 }
 

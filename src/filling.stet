@@ -1,5 +1,6 @@
 // Draws a picture from its shapes. People edit those, so nothing about them is taken on trust.
 import ./borders { Border, describes, divides, has_edges_before, is_true_to, times_stored }
+import ./corners
 import ./grid { Cell, Coordinate, Grid }
 import ./picture { Label, Picture }
 import ./priority { Priority }
@@ -35,6 +36,22 @@ type Crossings = Map<Edge, RegionId>
 // Filling a picture's outlines never fails, and gives back that picture.
 pub proof fn round_trip(cells: Picture, priority: Priority) {
   claim if tracing.trace(cells, priority) returns traced { fill(traced.shapes) == cells }
+}
+
+// The same goes for the corners that a user is given: they're on the grid, and each border's lead
+// back to its steps.
+pub proof fn corners_round_trip(cells: Picture, priority: Priority, index: Size) {
+  claim if tracing.trace(cells, priority) returns traced {
+    if traced.shapes.borders.get(index) is some(border) {
+      (every point in corners.of_path(border.steps) {
+        corners.fits(point, cells.width, cells.height)
+      }) and corners.to_path(corners.of_path(border.steps)) == border.steps
+    }
+  }
+
+  if tracing.trace(cells, priority).shapes.borders.get(index) is some(border) {
+    corners.round_trip(border.steps, cells.width, cells.height)
+  }
 }
 
 pub fn fill(shapes: Shapes) -> Picture {

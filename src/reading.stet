@@ -2,11 +2,12 @@
 // then have any numbers and come in any order. Areas and indents follow from the shapes, so they're
 // ignored, and an edit needn't keep them up to date.
 import ./borders { Border }
+import ./corners
 import ./grid { Coordinate }
 import ./picture { Label }
 import ./regions { RegionId, outside, region_name }
 import ./rings { Side, SideSet }
-import ./steps { Heading, Point, Step }
+import ./steps { Point }
 import ./tracing { Shapes }
 import ./words { Error, Words }
 
@@ -75,16 +76,11 @@ fn Document.read_border(edit self, edit words: Words) {
   right = words.read("a region's number or \"outside\"", parse_region)
   words.keyword("points")
 
-  var path = List<Step>(), from = @read_point(edit words)
-  while not words.is_empty() {
-    to = @read_point(edit words)
-    heading =
-      heading_between(from, to) else fail words.error("the line from {from} to {to} is slanted")
-    while from != to {
-      step = Step.leaving(from, heading) else panic("both ends are on the grid")
-      path.push(step)
-      from = step.end()
-    }
+  var points: List<Point> = [@read_point(edit words)]
+  while not words.is_empty() { points.push(@read_point(edit words)) }
+
+  path = corners.to_path(points) catch line {
+    fail words.error("the line from {line.from} to {line.to} is slanted")
   }
 
   if path.is_empty() {
@@ -96,24 +92,14 @@ fn Document.read_border(edit self, edit words: Words) {
 }
 
 fn Document.read_point(self, edit words: Words) -> Point {
+  claim if succeeds { corners.fits(result, @shapes.width, @shapes.height) }
+
   point = words.read("a point, such as 3,4", parse_point)
   if point.x > @shapes.width or point.y > @shapes.height {
     fail words.error("{point} is beyond the grid, which ends at {@shapes.width},{@shapes.height}")
   }
 
   point
-}
-
-fn heading_between(from: Point, to: Point) -> Heading? {
-  if from.y == to.y {
-    return if from.x < to.x { :east } else { :west }
-  }
-
-  if from.x == to.x {
-    return if from.y < to.y { :south } else { :north }
-  }
-
-  none
 }
 
 fn Document.read_region(edit self, edit words: Words) {

@@ -1,5 +1,6 @@
 // Traces a picture: its regions first, then the borders between them, and then their rings.
 import ./borders { Border, Terrain }
+import ./corners { is_unbroken }
 import ./grid { Coordinate }
 import ./picture { Label, Picture }
 import ./priority { Priority }
@@ -28,6 +29,7 @@ pub spec fn depicts(shapes: Shapes, map: RegionMap, cells: Picture) -> Bool {
 pub fn trace(cells: Picture, priority: Priority) -> Tracing {
   spec map = regions.find(cells, priority).map
   claim depicts(result.shapes, map, cells)
+  claim every border in result.shapes.borders { is_unbroken(border.steps) }
   claim result.areas.size == result.shapes.labels.size
   claim every index, area in result.areas { area == cell_count(map.rows, index + 1) }
 

@@ -1,5 +1,6 @@
 // Writes a tracing as text. README.md describes the format.
 import ./borders { Border }
+import ./corners
 import ./regions { RegionId, outside }
 import ./rings { Outline, Ring }
 import ./tracing { Tracing }
@@ -20,7 +21,7 @@ fn region_word(region: RegionId) -> Text {
 fn border_line(number: Int, border: Border) -> Text {
   var line = "border {number} left {region_word(border.left)} right {region_word(border.right)}"
   line.add(" points")
-  for point in border.corners() { line.add(" {point}") }
+  for point in corners.of_path(border.steps) { line.add(" {point}") }
   line + "\n"
 }
 

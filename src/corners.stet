@@ -1,0 +1,166 @@
+// A path is kept as steps, but a user sees and edits just its corners. This turns each into the
+// other.
+import ./grid { Coordinate }
+import ./steps { Heading, Point, Step }
+
+pub data Slanted { from: Point, to: Point }
+
+pub spec fn is_unbroken(path: [Step]) -> Bool {
+  path.size > 0 and every at in 1..path.size { path[at].start() == path[at - 1].end() }
+}
+
+spec fn distance(from: Point, to: Point) -> Int { (to.x - from.x).abs() + (to.y - from.y).abs() }
+
+// The path is the straight line between two points.
+spec fn runs_straight(path: [Step], from: Point, to: Point) -> Bool {
+  (from.x == to.x or from.y == to.y)
+    and path.size == distance(from, to)
+    and every at, step in path {
+      match step.heading {
+        :east => from.x < to.x and step.x == from.x + at and step.y == from.y
+        :west => from.x > to.x and step.x == from.x - at - 1 and step.y == from.y
+        :south => from.y < to.y and step.y == from.y + at and step.x == from.x
+        :north => from.y > to.y and step.y == from.y - at - 1 and step.x == from.x
+      }
+    }
+}
+
+// The path goes straight from each point to the next, and nowhere else.
+pub spec fn joins(path: [Step], points: [Point]) -> Bool {
+  if points.size <= 1 { return path.size == 0 }
+
+  (from, to) = (points[points.size - 2], points[points.size - 1])
+  turn = path.size - distance(from, to)
+  turn >= 0
+    and runs_straight(path[turn..], from, to)
+    and joins(path[..turn], points[..points.size - 1])
+}
+
+pub spec fn has_no_slant(points: [Point]) -> Bool {
+  every at in 1..points.size {
+    points[at - 1].x == points[at].x or points[at - 1].y == points[at].y
+  }
+}
+
+pub spec fn fits(point: Point, width: Int, height: Int) -> Bool {
+  0 <= point.x <= width and 0 <= point.y <= height
+}
+
+// Returns the path's two ends, and each point between them where it turns.
+pub fn of_path(path: [Step]) -> List<Point> {
+  claim if is_unbroken(path) { joins(path, result) and has_no_slant(result) }
+  claim every point in result {
+    any step in path { point == step.start() or point == step.end() }
+  }
+
+  var points = List<Point>()
+  spec var turn = 0
+  for at, step in path {
+    invariant every point in points {
+      any taken in path { point == taken.start() }
+    }
+
+    invariant (at == 0) == (points.size == 0)
+    invariant if at > 0 and is_unbroken(path) {
+      0 <= turn < at
+        and joins(path[..turn], points)
+        and has_no_slant(points)
+        and runs_straight(path[turn..at], points[points.size - 1], path[at - 1].end())
+    }
+
+    if at == 0 or step.heading != path[at - 1].heading {
+      points.push(step.start())
+      spec turn = at
+    }
+  }
+
+  if path.last() is some(last) { points.push(last.end()) }
+  points
+}
+
+// Returns the steps that lead from each point to the next.
+pub fn to_path(points: [Point]) -> List<Step> {
+  proved require every point in points {
+    fits(point, Coordinate.max_value(), Coordinate.max_value())
+  }
+
+  claim never panics
+  claim terminates
+  claim succeeds == has_no_slant(points)
+  claim if succeeds {
+    joins(result, points) and (result.is_empty() or is_unbroken(result))
+  }
+
+  var path = List<Step>()
+  for at, to in points {
+    invariant joins(path, points[..at]) and has_no_slant(points[..at])
+    invariant path.is_empty()
+      or (at > 0 and is_unbroken(path) and path[path.size - 1].end() == points[at - 1])
+
+    if at > 0 { add_line(edit path, points[at - 1], to) }
+  }
+
+  path
+}
+
+fn add_line(edit path: List<Step>, from: Point, to: Point) {
+  proved require fits(from, Coordinate.max_value(), Coordinate.max_value())
+  proved require fits(to, Coordinate.max_value(), Coordinate.max_value())
+  claim never panics
+  claim terminates
+  claim succeeds == (from.x == to.x or from.y == to.y)
+  claim (old path).is_prefix_of(path)
+  claim if succeeds { runs_straight(path[old path.size..], from, to) }
+
+  heading = heading_between(from, to) else fail Slanted { from, to }
+  var reached = from
+  while reached != to {
+    invariant (old path).is_prefix_of(path) and runs_straight(path[old path.size..], from, reached)
+    invariant distance(from, reached) + distance(reached, to) == distance(from, to)
+    decreases distance(reached, to)
+
+    step = Step.leaving(reached, heading) else panic("both ends are on the grid")
+    path.push(step)
+    reached = step.end()
+  }
+}
+
+fn heading_between(from: Point, to: Point) -> Heading? {
+  if from.y == to.y {
+    return if from.x < to.x { :east } else { :west }
+  }
+
+  if from.x == to.x {
+    return if from.y < to.y { :south } else { :north }
+  }
+
+  none
+}
+
+// Points leave no choice of path.
+proof fn only_one_path(a: [Step], b: [Step], points: [Point]) {
+  require joins(a, points), joins(b, points)
+  decreases points.size
+  claim a == b
+
+  if points.size > 1 {
+    length = distance(points[points.size - 2], points[points.size - 1])
+    only_one_path(a[..a.size - length], b[..b.size - length], points[..points.size - 1])
+    prove a[a.size - length..] == b[b.size - length..]
+  }
+}
+
+// The corners of a path on a grid are on that grid, and lead back to the very same steps.
+pub proof fn round_trip(path: List<Step>, width: Coordinate, height: Coordinate) {
+  require is_unbroken(path)
+  require every step in path {
+    fits(step.start(), width, height) and fits(step.end(), width, height)
+  }
+
+  claim every point in of_path(path) { fits(point, width, height) }
+  claim to_path(of_path(path)) == path
+
+  points = of_path(path)
+  prove has_no_slant(points)
+  if to_path(points) returns back { only_one_path(back, path, points) }
+}
