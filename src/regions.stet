@@ -20,6 +20,10 @@ pub data Regions { map: RegionMap, labels: Map<RegionId, Label> }
 
 pub fn region_at(map: RegionMap, cell: Cell) -> RegionId { map.get(cell) else outside }
 
+pub spec fn cell_count(rows: [List<RegionId>], region: Int) -> Int {
+  rows.sum(row => row.count(id => id == region))
+}
+
 // Cells that connect are in the same region.
 pub spec fn keeps_together(map: RegionMap, cells: Picture, priority: Priority) -> Bool {
   every a: Cell {
@@ -49,7 +53,26 @@ pub spec fn shows(map: RegionMap, labels: Map<RegionId, Label>, cells: Picture) 
   }
 }
 
+// Region `id` starts at `first`: all the cells before that are in regions with lower numbers.
+pub spec fn starts_at(map: RegionMap, id: Int, first: Cell) -> Bool {
+  map.get(first) == id and every cell: Cell {
+    if map.has(cell) and (cell.y < first.y or (cell.y == first.y and cell.x < first.x)) {
+      0 < region_at(map, cell) < id
+    }
+  }
+}
+
+// The regions are 1 to `count`, in the reading order of their first cells.
+pub spec fn is_numbered(map: RegionMap, count: Int) -> Bool {
+  (every cell: Cell { region_at(map, cell) <= count }) and every id in 1..count + 1 {
+    any first: Cell { starts_at(map, id, first) }
+  }
+}
+
 pub fn find(cells: Picture, priority: Priority) -> Regions {
+  claim never panics
+  claim terminates
+  claim is_numbered(result.map, result.labels.size)
   claim shows(result.map, result.labels, cells)
   claim keeps_together(result.map, cells, priority)
 
@@ -62,11 +85,19 @@ pub fn find(cells: Picture, priority: Priority) -> Regions {
   for y in 0..Int(cells.height) {
     for x in 0..Int(cells.width) {
       invariant is_done_before(x, y, map, labels, cells, priority)
+      invariant is_numbered(map, labels.size)
 
       if map.rows[y][x] == outside {
         id = labels.size + 1
         labels[id] = cells.rows[y][x]
+        spec before = map
         flood(edit map, cells, priority, Cell { x, y }, id)
+        prove starts_at(map, id, Cell { x, y })
+        prove every earlier in 1..id {
+          every first: Cell {
+            if starts_at(before, earlier, first) { starts_at(map, earlier, first) }
+          }
+        }
       }
     }
   }
@@ -133,6 +164,8 @@ fn flood(edit map: RegionMap, cells: Picture, priority: Priority, first: Cell, i
   proved require map.width == cells.width, map.height == cells.height, map.get(first) == outside
   proved require id != outside, every cell: Cell { region_at(map, cell) != id }
   proved require keeps_together(map, cells, priority)
+  claim never panics
+  claim terminates
   claim has_spread(old map, map, cells, priority, first, id)
   claim keeps_together(map, cells, priority)
 
@@ -149,8 +182,12 @@ fn flood(edit map: RegionMap, cells: Picture, priority: Priority, first: Cell, i
       }
     }
 
+    decreases cell_count(map.rows, outside) + pending.size
+
     around = neighbors(cell)
+    spec work_left = cell_count(map.rows, outside) + pending.size
     for at, neighbor in around {
+      invariant cell_count(map.rows, outside) + pending.size == work_left
       invariant has_spread(old map, map, cells, priority, first, id)
       invariant region_at(map, cell) == id
       invariant every waiting in pending { region_at(map, waiting) == id }

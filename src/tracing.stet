@@ -4,7 +4,7 @@ import ./corners { is_unbroken }
 import ./grid { Coordinate }
 import ./picture { Label, Picture }
 import ./priority { Priority }
-import ./regions { RegionId, RegionMap }
+import ./regions { RegionId, RegionMap, cell_count }
 import ./rings { Outline }
 
 // All that it takes to draw a picture again.
@@ -47,10 +47,6 @@ pub fn trace(cells: Picture, priority: Priority) -> Tracing {
   }
 
   Tracing { shapes, outlines, areas }
-}
-
-pub spec fn cell_count(rows: [List<RegionId>], region: Int) -> Int {
-  rows.sum(row => row.count(id => id == region))
 }
 
 fn count_cells(map: RegionMap, region_count: Size) -> List<Int> {
