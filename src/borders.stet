@@ -1,8 +1,11 @@
 // Walks the edges between regions, and breaks them into borders at junctions.
-import ./corners { is_unbroken }
+part proofs/borders
+
+import ./corners { fits, is_unbroken }
+import ./grid { Cell }
 import ./picture { Picture }
 import ./priority { Priority }
-import ./regions { RegionId, RegionMap, region_at }
+import ./regions { RegionId, RegionMap, keeps_together, outside, region_at }
 import ./steps { Edge, Heading, Point, Step, ahead_of, turn_left, turn_right }
 
 // A line between two regions. It runs from one junction to the next, or is a loop that has none.
@@ -38,17 +41,91 @@ pub spec fn describes(list: [Border], map: RegionMap) -> Bool {
   }
 }
 
+// A region's cells all have one label, and cells that connect are in one region.
+pub spec fn Terrain.is_sound(self) -> Bool {
+  opaque
+
+  @map.width == @cells.width
+    and @map.height == @cells.height
+    and keeps_together(@map, @cells, @priority)
+    and every a: Cell {
+      every b: Cell {
+        if region_at(@map, a) == region_at(@map, b) { @cells.get(a) == @cells.get(b) }
+      }
+    }
+}
+
+// Three or more labels meet at the point, counting the outside as one.
+pub spec fn is_junction(cells: Picture, point: Point) -> Bool {
+  opaque
+
+  Point { x, y } = point
+  if not fits(point, cells.width, cells.height) { return false }
+
+  (a, b) = (cells.get(Cell { x: x - 1, y: y - 1 }), cells.get(Cell { x, y: y - 1 }))
+  (c, d) = (cells.get(Cell { x: x - 1, y }), cells.get(Cell { x, y }))
+  1 + Int(b != a) + Int(c != a and c != b) + Int(d != a and d != b and d != c) >= 3
+}
+
+// Where `next_around` goes from a step. One that's inside a region stays where it is.
+pub spec fn Terrain.leads_to(self, step: Step) -> Step {
+  opaque
+
+  claim divides(@map, result) == divides(@map, step)
+  claim right_of(@map, result) == right_of(@map, step)
+  claim if divides(@map, step) { result.start() == step.end() }
+
+  if divides(@map, step) { @next_around(step) } else { step }
+}
+
+// The path follows the region on its right, and passes no junction.
+pub spec fn Terrain.is_stretch(self, path: [Step]) -> Bool {
+  (every step in path { divides(@map, step) }) and every at in 1..path.size {
+    path[at] == @leads_to(path[at - 1]) and not is_junction(@cells, path[at].start())
+  }
+}
+
+// The path runs from one junction to the next, or is a loop that has none.
+pub spec fn Terrain.is_whole(self, path: [Step]) -> Bool {
+  path.size > 0
+    and @is_stretch(path)
+    and if is_junction(@cells, path[0].start()) {
+      is_junction(@cells, path[path.size - 1].end())
+    } else {
+      path[0] == @leads_to(path[path.size - 1])
+    }
+}
+
+// The path has no junction but at its ends. Either both of those are junctions, or it's a loop.
+pub spec fn breaks_at_junctions(path: [Step], cells: Picture) -> Bool {
+  if path.size == 0 { return false }
+
+  (start, end) = (path[0].start(), path[path.size - 1].end())
+  (every at in 1..path.size { not is_junction(cells, path[at].start()) })
+    and (start == end or (is_junction(cells, start) and is_junction(cells, end)))
+}
+
 // What's been found so far is right, though there may be more to find.
-spec fn Borders.is_sound(self, map: RegionMap) -> Bool {
-  (every border in @list { is_true_to(border, map) and is_unbroken(border.steps) })
+pub spec fn Borders.is_sound(self, terrain: Terrain) -> Bool {
+  (every border in @list {
+    is_true_to(border, terrain.map) and is_unbroken(border.steps) and terrain.is_whole(border.steps)
+  })
     and (every edge: Edge { times_stored(@list, edge) == Int(@index_of.has(edge)) })
-    and every edge, _ in @index_of { divides(map, edge.forward()) }
+    and (every index, border in @list {
+      every step in border.steps { @index_of.get(step.edge()) == index }
+    })
+    and every edge, index in @index_of {
+      index < @list.size and any step in @list[index].steps { step.edge() == edge }
+    }
 }
 
 // Returns the next step around the region on the right. Where that region is on both ends of a
 // diagonal, the walk crosses over only if the two cells connect at this very corner.
 pub fn Terrain.next_around(self, step: Step) -> Step {
+  proved require divides(@map, step)
+  claim never panics
   claim result.start() == step.end() and right_of(@map, result) == right_of(@map, step)
+  claim divides(@map, result)
 
   region = right_of(@map, step)
   ahead_left = ahead_of(step.left_cell(), step.heading)
@@ -70,60 +147,98 @@ pub fn Terrain.next_around(self, step: Step) -> Step {
 // Returns the next step of the same border, or none at a junction. A border goes on for as long as
 // the regions on both sides go the same way, so it passes through a checkerboard corner.
 fn Terrain.next_along(self, step: Step) -> Step? {
+  proved require @is_sound(), divides(@map, step)
+  claim never panics
+  claim (result is none) == is_junction(@cells, step.end())
   claim if result is some(next) {
-    next.start() == step.end()
-      and left_of(@map, next) == left_of(@map, step)
-      and right_of(@map, next) == right_of(@map, step)
+    next == @leads_to(step) and left_of(@map, next) == left_of(@map, step)
   }
 
   next = @next_around(step)
+  prove next == @leads_to(step) by { unfold @leads_to(step) }
+  prove @next_around(next.reversed()) == @leads_to(next.reversed()) by {
+    unfold @leads_to(next.reversed())
+  }
+
+  proof sides_part_at_junctions(self, step)
   if @next_around(next.reversed()) == step.reversed() { next } else { none }
 }
 
-fn Terrain.starts_at_junction(self, step: Step) -> Bool { @next_along(step.reversed()) is none }
+fn Terrain.starts_at_junction(self, step: Step) -> Bool {
+  proved require @is_sound(), divides(@map, step)
+  claim never panics
+  claim result == is_junction(@cells, step.start())
+
+  @next_along(step.reversed()) is none
+}
 
 pub fn find(terrain: Terrain) -> Borders {
-  claim describes(result.list, terrain.map)
-  claim every border in result.list { is_unbroken(border.steps) }
+  proved require terrain.is_sound()
+  claim never panics
+  claim terminates
+  claim result.is_sound(terrain) and describes(result.list, terrain.map)
 
   var borders = Borders {}
   add_borders(edit borders, terrain, only_from_junctions: true)
 
   // All that's left is loops, and each of those is first met at its top left corner.
   add_borders(edit borders, terrain, only_from_junctions: false)
+  prove every edge: Edge {
+    borders.index_of.has(edge) == divides(terrain.map, edge.forward())
+  } by {
+    step_is_found(terrain.map, borders.index_of, edge.forward())
+  }
+
   borders
 }
 
-// `found` has each edge between two regions that comes before the point x,y in reading order.
-pub spec fn has_edges_before(x: Int, y: Int, found: Map<Edge, Size>, map: RegionMap) -> Bool {
-  every edge: Edge {
-    if (edge.y < y or (edge.y == y and edge.x < x)) and divides(map, edge.forward()) {
-      found.has(edge)
+// `found` has the edge of each step between two regions that leaves a junction, or if not
+// `only_from_junctions`, that leaves any point. That's up to the heading `at` of the point x,y.
+spec fn has_steps_before(
+  x: Int,
+  y: Int,
+  at: Int,
+  found: Map<Edge, Size>,
+  terrain: Terrain,
+  only_from_junctions: Bool,
+) -> Bool {
+  every step: Step {
+    if (step.start().y, step.start().x, Int(step.heading)) < (y, x, at)
+        and divides(terrain.map, step)
+        and (is_junction(terrain.cells, step.start()) or not only_from_junctions) {
+      found.has(step.edge())
+    }
+  }
+}
+
+spec fn Borders.has_all_junctions(self, terrain: Terrain) -> Bool {
+  every step: Step {
+    if divides(terrain.map, step) and is_junction(terrain.cells, step.start()) {
+      @index_of.has(step.edge())
     }
   }
 }
 
 fn add_borders(edit borders: Borders, terrain: Terrain, only_from_junctions: Bool = false) {
-  proved require borders.is_sound(terrain.map)
-  claim borders.is_sound(terrain.map)
-  claim only_from_junctions or every edge: Edge {
-    if divides(terrain.map, edge.forward()) { borders.index_of.has(edge) }
+  proved require terrain.is_sound(), borders.is_sound(terrain)
+  proved require only_from_junctions or borders.has_all_junctions(terrain)
+  claim never panics
+  claim terminates
+  claim borders.is_sound(terrain) and borders.has_all_junctions(terrain)
+  claim only_from_junctions or every step: Step {
+    if divides(terrain.map, step) { borders.index_of.has(step.edge()) }
   }
 
   for y in 0..Int(terrain.map.height) + 1 {
-    invariant only_from_junctions or has_edges_before(0, y, borders.index_of, terrain.map)
+    invariant has_steps_before(0, y, 0, borders.index_of, terrain, only_from_junctions)
 
     for x in 0..Int(terrain.map.width) + 1 {
+      invariant has_steps_before(x, y, 0, borders.index_of, terrain, only_from_junctions)
+
       for at, heading in Heading.all {
-        invariant only_from_junctions or has_edges_before(x, y, borders.index_of, terrain.map)
-        invariant only_from_junctions or every edge: Edge {
-          if edge.x == x
-              and edge.y == y
-              and Int(edge.forward().heading) < at
-              and divides(terrain.map, edge.forward()) {
-            borders.index_of.has(edge)
-          }
-        }
+        invariant has_steps_before(x, y, at, borders.index_of, terrain, only_from_junctions)
+        invariant borders.is_sound(terrain)
+        invariant only_from_junctions or borders.has_all_junctions(terrain)
 
         step = Step.leaving(Point { x, y }, heading) else continue
         if not divides(terrain.map, step) or borders.index_of.has(step.edge()) { continue }
@@ -135,40 +250,73 @@ fn add_borders(edit borders: Borders, terrain: Terrain, only_from_junctions: Boo
 }
 
 fn add_border(edit borders: Borders, terrain: Terrain, first: Step) {
-  proved require borders.is_sound(terrain.map)
+  proved require terrain.is_sound(), borders.is_sound(terrain)
   proved require divides(terrain.map, first), not borders.index_of.has(first.edge())
-  claim borders.is_sound(terrain.map) and borders.index_of.has(first.edge())
+  proved require is_junction(terrain.cells, first.start()) or borders.has_all_junctions(terrain)
+  claim never panics
+  claim terminates
+  claim borders.is_sound(terrain) and borders.index_of.has(first.edge())
   claim every edge, _ in old borders.index_of { borders.index_of.has(edge) }
 
+  spec before = borders
   var path = List<Step>(), step = first
   while not borders.index_of.has(step.edge()) {
     invariant if path.size == 0 {
-      step == first and not borders.index_of.has(first.edge())
+      step == first
     } else {
-      borders.index_of.has(first.edge()) and step.start() == path[path.size - 1].end()
+      path[0] == first
+        and step == terrain.leads_to(path[path.size - 1])
+        and not is_junction(terrain.cells, step.start())
     }
 
     invariant every taken in path + [step] {
       left_of(terrain.map, taken) == left_of(terrain.map, first)
         and right_of(terrain.map, taken) == right_of(terrain.map, first)
+        and not before.index_of.has(taken.edge())
     }
 
-    invariant every at in 1..path.size { path[at].start() == path[at - 1].end() }
+    invariant terrain.is_stretch(path)
+    invariant every j in 0..path.size {
+      every i in 0..j { path[i] != path[j] }
+    }
+
     invariant every edge: Edge {
       Int(borders.index_of.has(edge))
-        == Int((old borders.index_of).has(edge)) + path.count(taken => taken.edge() == edge)
+        == Int(before.index_of.has(edge)) + path.count(taken => taken.edge() == edge)
     }
 
-    invariant every edge, _ in borders.index_of { divides(terrain.map, edge.forward()) }
+    invariant every edge, index in borders.index_of {
+      index == (before.index_of.get(edge) else before.list.size)
+    }
+
+    // Each step adds one more of the grid's edges to the Map.
+    decreases u32.max_value() - borders.index_of.size
 
     borders.index_of[step.edge()] = borders.list.size
     path.push(step)
+    proof if not is_junction(terrain.cells, step.end()) { stays_new(terrain, before, step) }
     step = terrain.next_along(step) else break
   }
 
+  spec last = path[path.size - 1]
+  prove if is_junction(terrain.cells, last.end()) { is_junction(terrain.cells, first.start()) } by {
+    prove not before.index_of.has(last.reversed().edge())
+  }
+
+  prove if not is_junction(terrain.cells, last.end()) { step == first } by {
+    if path.find_where(taken => taken.edge() == step.edge()) is some(at) {
+      prove path[at] == step
+      if at > 0 { walks_never_merge(terrain, path[at - 1], last) }
+    }
+  }
+
+  prove borders.index_of.has(first.edge())
+  prove terrain.is_whole(path) and is_unbroken(path)
   borders.list.push(Border {
     left: left_of(terrain.map, first),
     right: right_of(terrain.map, first),
     steps: path,
   })
+
+  proof one_more_border(terrain, before, borders, borders.list[before.list.size])
 }

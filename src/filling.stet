@@ -1,5 +1,5 @@
 // Draws a picture from its shapes. People edit those, so nothing about them is taken on trust.
-import ./borders { Border, describes, divides, has_edges_before, is_true_to, times_stored }
+import ./borders { Border, describes, divides, is_true_to, times_stored }
 import ./corners
 import ./grid { Cell, Coordinate, Grid }
 import ./picture { Label, Picture }
@@ -179,6 +179,15 @@ fn check_sides(map: RegionMap, list: [Border]) {
 fn check_cell(map: RegionMap, cell: Cell, named: RegionId) {
   found = region_at(map, cell)
   if found != named { fail Error.conflict(cell, found, named) }
+}
+
+// `found` has each edge between two regions that comes before the point x,y in reading order.
+spec fn has_edges_before(x: Int, y: Int, found: Crossings, map: RegionMap) -> Bool {
+  every edge: Edge {
+    if (edge.y < y or (edge.y == y and edge.x < x)) and divides(map, edge.forward()) {
+      found.has(edge)
+    }
+  }
 }
 
 fn check_no_border_is_missing(map: RegionMap, crossings: Crossings) {

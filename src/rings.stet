@@ -43,6 +43,8 @@ pub fn SideSet.add(edit self, side: Side) { @flags[side.index()] = true }
 
 // Returns the outline of each region, with region 1's first.
 pub fn assemble(terrain: Terrain, found: Borders) -> List<Outline> {
+  proved require found.is_sound(terrain)
+
   var outlines = List<Outline>(), used = SideSet(found.list.size)
 
   // Nothing of a region is higher than its first cell, so that cell's top edge is on its outer
@@ -90,6 +92,8 @@ fn side_along(terrain: Terrain, found: Borders, step: Step) -> Side {
 }
 
 fn follow(terrain: Terrain, found: Borders, first: Side, edit used: SideSet) -> Ring {
+  proved require found.is_sound(terrain)
+
   var ring = List<Side>(), side = first
   while not used.has(side) {
     used.add(side)

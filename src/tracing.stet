@@ -29,12 +29,16 @@ pub spec fn depicts(shapes: Shapes, map: RegionMap, cells: Picture) -> Bool {
 pub fn trace(cells: Picture, priority: Priority) -> Tracing {
   spec map = regions.find(cells, priority).map
   claim depicts(result.shapes, map, cells)
-  claim every border in result.shapes.borders { is_unbroken(border.steps) }
+  claim every border in result.shapes.borders {
+    is_unbroken(border.steps) and borders.breaks_at_junctions(border.steps, cells)
+  }
+
   claim result.areas.size == result.shapes.labels.size
   claim every index, area in result.areas { area == cell_count(map.rows, index + 1) }
 
   found_regions = regions.find(cells, priority)
   terrain = Terrain { cells, priority, map: found_regions.map }
+  prove terrain.is_sound() by { unfold terrain.is_sound() }
   found_borders = borders.find(terrain)
   outlines = rings.assemble(terrain, found_borders)
   areas = count_cells(found_regions.map, found_regions.labels.size)
