@@ -69,6 +69,11 @@ pub spec fn is_numbered(map: RegionMap, count: Int) -> Bool {
   }
 }
 
+pub proof fn cell_is_numbered(map: RegionMap, count: Int, cell: Cell) {
+  require is_numbered(map, count)
+  claim region_at(map, cell) <= count
+}
+
 pub fn find(cells: Picture, priority: Priority) -> Regions {
   claim never panics
   claim terminates

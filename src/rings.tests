@@ -1,14 +1,13 @@
 import ./model { Sample }
 import ./picture
 import ./priority
+import ./tracing
 
 fn traced(text: Str, listed: Str) -> (List<Border>, List<Outline>) {
   cells = picture.parse(text)
   order = priority.parse(listed)
-  map = regions.find(cells, order).map
-  terrain = Terrain { cells, priority: order, map }
-  found = borders.find(terrain)
-  (found.list, assemble(terrain, found))
+  whole = tracing.trace(cells, order)
+  (whole.shapes.borders, whole.outlines)
 }
 
 fn parents(text: Str, listed: Str) -> List<Int> {

@@ -1,7 +1,7 @@
 // Traces a picture: its regions first, then the borders between them, and then their rings.
 import ./borders { Border, Terrain }
 import ./corners { is_unbroken }
-import ./grid { Coordinate }
+import ./grid { Cell, Coordinate }
 import ./picture { Label, Picture }
 import ./priority { Priority }
 import ./regions { RegionId, RegionMap, cell_count }
@@ -15,8 +15,8 @@ pub data Shapes {
   labels: Map<RegionId, Label>,
 }
 
-// Both lists start with region 1.
-pub data Tracing { shapes: Shapes, outlines: List<Outline>, areas: List<Int> }
+// Both lists start with region 1. A u64 can count the cells of the largest grid, and an Int can't.
+pub data Tracing { shapes: Shapes, outlines: List<Outline>, areas: List<u64> }
 
 // The shapes are those of `cells`, whose regions are as in `map`.
 pub spec fn depicts(shapes: Shapes, map: RegionMap, cells: Picture) -> Bool {
@@ -28,9 +28,16 @@ pub spec fn depicts(shapes: Shapes, map: RegionMap, cells: Picture) -> Bool {
 
 pub fn trace(cells: Picture, priority: Priority) -> Tracing {
   spec map = regions.find(cells, priority).map
+  claim never panics
+  claim terminates
   claim depicts(result.shapes, map, cells)
   claim every border in result.shapes.borders {
     is_unbroken(border.steps) and borders.breaks_at_junctions(border.steps, cells)
+  }
+
+  claim result.outlines.size == result.shapes.labels.size
+  claim every index, outline in result.outlines {
+    outline.is_complete(result.shapes.borders, index + 1)
   }
 
   claim result.areas.size == result.shapes.labels.size
@@ -40,7 +47,8 @@ pub fn trace(cells: Picture, priority: Priority) -> Tracing {
   terrain = Terrain { cells, priority, map: found_regions.map }
   prove terrain.is_sound() by { unfold terrain.is_sound() }
   found_borders = borders.find(terrain)
-  outlines = rings.assemble(terrain, found_borders)
+  outlines = rings.assemble(terrain, found_borders, proof_only(found_regions.labels.size))
+  proof rows_are_numbered(found_regions.map, found_regions.labels, cells)
   areas = count_cells(found_regions.map, found_regions.labels.size)
 
   shapes = Shapes {
@@ -53,14 +61,52 @@ pub fn trace(cells: Picture, priority: Priority) -> Tracing {
   Tracing { shapes, outlines, areas }
 }
 
-fn count_cells(map: RegionMap, region_count: Size) -> List<Int> {
+fn count_cells(map: RegionMap, region_count: Size) -> List<u64> {
+  proved require every row in map.rows {
+    every region in row { 0 < region <= region_count }
+  }
+
+  claim never panics
+  claim terminates
   claim result.size == region_count
   claim every index, area in result { area == cell_count(map.rows, index + 1) }
 
-  var areas = List.filled(region_count, 0)
-  for row in map.rows {
-    for region in row { areas[region - 1] += 1 }
+  var areas = List.filled(region_count, u64(0))
+  for y, row in map.rows {
+    invariant every area in areas { area <= y * Coordinate.max_value() }
+
+    for x, region in row {
+      invariant areas.size == region_count
+      invariant every area in areas { area <= y * Coordinate.max_value() + x }
+
+      areas[region - 1] += 1
+    }
   }
 
   areas
+}
+
+proof fn rows_are_numbered(map: RegionMap, labels: Map<RegionId, Label>, cells: Picture) {
+  require regions.shows(map, labels, cells), regions.is_numbered(map, labels.size)
+  claim every row in map.rows {
+    every region in row { 0 < region <= labels.size }
+  }
+
+  prove every y in 0..map.rows.size {
+    every region in map.rows[y] { 0 < region <= labels.size }
+  } by {
+    prove every x in 0..map.rows[y].size { 0 < map.rows[y][x] <= labels.size } by {
+      cell_has_a_region(map, labels, cells, Cell { x, y })
+    }
+  }
+}
+
+proof fn cell_has_a_region(
+  map: RegionMap,
+  labels: Map<RegionId, Label>,
+  cells: Picture,
+  cell: Cell,
+) {
+  require regions.shows(map, labels, cells), regions.is_numbered(map, labels.size), map.has(cell)
+  claim 0 < map.rows[cell.y][cell.x] <= labels.size
 }
