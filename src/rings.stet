@@ -1,10 +1,12 @@
 // Assembles borders into each region's rings, and works out what lies inside what.
-part proofs/rings
+part proofs/rings, proofs/enclosing
 
 import ./borders { Border, Borders, Terrain, describes, divides, is_junction, left_of, right_of }
+import ./corners { is_unbroken }
 import ./grid { Cell, Coordinate }
 import ./regions { RegionId, RegionMap, is_numbered, outside, region_at, starts_at }
 import ./steps { Point, Step }
+import ./winding
 
 // A border as one of its two regions sees it. That region is always on the right, so the region on
 // the border's left walks it in reverse.
@@ -67,6 +69,31 @@ pub spec fn Outline.is_complete(self, list: [Border], region: Int) -> Bool {
     }
 }
 
+pub spec fn Side.winding(self, list: [Border], cell: Cell) -> Int {
+  opaque
+
+  if not @is_in(list) { return 0 }
+
+  forward = winding.of_path(list[@border].steps, cell)
+  if @is_reversed { -forward } else { forward }
+}
+
+// How many times the ring goes clockwise around the cell.
+pub spec fn winding_of(ring: [Side], list: [Border], cell: Cell) -> Int {
+  ring.sum(side => side.winding(list, cell))
+}
+
+pub spec fn Outline.winding(self, list: [Border], cell: Cell) -> Int {
+  winding_of(@outer, list, cell) + @holes.sum(hole => winding_of(hole, list, cell))
+}
+
+// Together, the rings go once around each of the region's cells, and not around any other.
+pub spec fn Outline.encloses(self, list: [Border], map: RegionMap, region: Int) -> Bool {
+  every cell: Cell {
+    if map.has(cell) { @winding(list, cell) == Int(region_at(map, cell) == region) }
+  }
+}
+
 // The sides that are in a ring so far.
 pub type SideSet { flags: List<Bool> }
 
@@ -99,6 +126,7 @@ pub fn assemble(terrain: Terrain, found: Borders, region_count: ProofOnly<Size>)
   claim terminates
   claim result.size == region_count
   claim every index, outline in result { outline.is_complete(found.list, index + 1) }
+  claim every index, outline in result { outline.encloses(found.list, terrain.map, index + 1) }
 
   prove is_ready(terrain, found) by { unfold is_ready(terrain, found) }
   prove every border in found.list { max(border.left, border.right) <= region_count } by {
@@ -109,6 +137,13 @@ pub fn assemble(terrain: Terrain, found: Borders, region_count: ProofOnly<Size>)
   var used = SideSet(found.list.size)
   var outlines = outer_rings(terrain, found, top_edges(terrain.map, region_count), edit used)
   add_holes(terrain, found, edit outlines, edit used)
+  prove every index, outline in outlines {
+    outline.encloses(found.list, terrain.map, index + 1)
+  } by {
+    prove outline.is_complete(found.list, index + 1)
+    encloses_its_cells(terrain, found, outline, index + 1)
+  }
+
   outlines
 }
 

@@ -38,6 +38,7 @@ pub fn trace(cells: Picture, priority: Priority) -> Tracing {
   claim result.outlines.size == result.shapes.labels.size
   claim every index, outline in result.outlines {
     outline.is_complete(result.shapes.borders, index + 1)
+      and outline.encloses(result.shapes.borders, map, index + 1)
   }
 
   claim result.areas.size == result.shapes.labels.size

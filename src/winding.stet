@@ -1,0 +1,49 @@
+// How many times a path goes around a cell. Only claims use this.
+import ./corners { is_unbroken }
+import ./grid { Cell }
+import ./steps { Point, Step }
+
+// Looking east from the cell's center, this is 1 for a step that crosses going south, and -1 for
+// one that crosses going north.
+spec fn crossing(step: Step, cell: Cell) -> Int {
+  if step.y == cell.y and step.x > cell.x { step.heading.dy } else { 0 }
+}
+
+// Summed over the paths of a closed ring, this is how often it goes clockwise around the cell.
+pub spec fn of_path(path: [Step], cell: Cell) -> Int { path.sum(step => crossing(step, cell)) }
+
+// What a path's end adds to the difference between the two cells beside `across`. Around a closed
+// ring, the ends cancel.
+pub spec fn end_term(point: Point, across: Step) -> Int {
+  if point.y == across.y and point.x > across.x { -across.heading.dx } else { 0 }
+}
+
+proof fn step_jumps(step: Step, across: Step) {
+  claim crossing(step, across.right_cell()) - crossing(step, across.left_cell())
+    == Int(step == across)
+      - Int(step == across.reversed())
+      + end_term(step.end(), across)
+      - end_term(step.start(), across)
+
+  cases step.heading, across.heading
+}
+
+// Apart from its ends, a path's count differs between two neighbors only if it runs between them.
+pub proof fn path_jumps(path: [Step], across: Step) {
+  require is_unbroken(path)
+  decreases path.size
+
+  claim of_path(path, across.right_cell()) - of_path(path, across.left_cell())
+    == path.count_of(across)
+      - path.count_of(across.reversed())
+      + end_term(path[path.size - 1].end(), across)
+      - end_term(path[0].start(), across)
+
+  step_jumps(path[path.size - 1], across)
+  if path.size > 1 { path_jumps(path[..path.size - 1], across) }
+}
+
+pub proof fn is_zero_above_the_grid(path: [Step], cell: Cell) {
+  require cell.y < 0
+  claim of_path(path, cell) == 0
+}
