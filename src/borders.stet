@@ -55,6 +55,15 @@ pub spec fn Terrain.is_sound(self) -> Bool {
     }
 }
 
+// Two cells share a region only if a chain of connections joins them.
+pub spec fn Terrain.has_connected_regions(self) -> Bool {
+  opaque
+
+  every other: RegionMap {
+    if keeps_together(other, @cells, @priority) { regions.is_finer(@map, other) }
+  }
+}
+
 // Three or more labels meet at the point, counting the outside as one.
 pub spec fn is_junction(cells: Picture, point: Point) -> Bool {
   opaque

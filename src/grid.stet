@@ -24,6 +24,24 @@ pub fn Grid.filled(width: Coordinate, height: Coordinate, value: T) -> Grid<T> {
   Grid { width, height, rows: List.filled(height, List.filled(width, value)) }
 }
 
+// A grid for proofs, with 1 in each marked cell and 0 in the others.
+pub spec fn marking(
+  width: Coordinate,
+  height: Coordinate,
+  is_marked: fn(Cell) -> Bool,
+) -> Grid<Size> {
+  opaque
+
+  claim result.width == width and result.height == height
+  claim every cell: Cell {
+    if result.has(cell) { result.get(cell) == Int(is_marked(cell)) }
+  }
+
+  rows = range_list(0, height)
+    .map(y => range_list(0, width).map(x => Size(Int(is_marked(Cell { x, y })))))
+  Grid { width, height, rows }
+}
+
 pub fn Grid.has(self, cell: Cell) -> Bool { 0 <= cell.x < @width and 0 <= cell.y < @height }
 
 pub fn Grid.get(self, cell: Cell) -> T? {

@@ -1,11 +1,12 @@
 // Assembles borders into each region's rings, and works out what lies inside what.
-part proofs/rings, proofs/enclosing
+part proofs/rings, proofs/enclosing, proofs/nesting
 
 import ./borders { Border, Borders, Terrain, describes, divides, is_junction, left_of, right_of }
 import ./corners { is_unbroken }
 import ./grid { Cell, Coordinate }
+import ./priority
 import ./regions { RegionId, RegionMap, is_numbered, outside, region_at, starts_at }
-import ./steps { Point, Step }
+import ./steps { Point, Step, ahead_of }
 import ./winding
 
 // A border as one of its two regions sees it. That region is always on the right, so the region on
@@ -94,6 +95,31 @@ pub spec fn Outline.encloses(self, list: [Border], map: RegionMap, region: Int) 
   }
 }
 
+// The region is `ancestor`, or is somewhere below it in the tree.
+pub spec fn is_within(outlines: [Outline], region: Int, ancestor: Int) -> Bool {
+  decreases max(region, 0)
+  claim if result { ancestor <= region }
+
+  if region == ancestor { return true }
+  if not (0 < region <= outlines.size) { return false }
+
+  parent = outlines[region - 1].parent
+  parent < region and is_within(outlines, parent, ancestor)
+}
+
+// A region's outer ring goes around its own cells and those of the regions below it in the tree,
+// and no others. So a parent surrounds its child, and whatever else does that surrounds the parent.
+pub spec fn is_nested(outlines: [Outline], list: [Border], map: RegionMap) -> Bool {
+  every index, outline in outlines {
+    outline.parent <= index and every cell: Cell {
+      if region_at(map, cell) != outside {
+        winding_of(outline.outer, list, cell)
+          == Int(is_within(outlines, region_at(map, cell), index + 1))
+      }
+    }
+  }
+}
+
 // The sides that are in a ring so far.
 pub type SideSet { flags: List<Bool> }
 
@@ -121,12 +147,13 @@ pub fn SideSet.add(edit self, side: Side) {
 // Returns the outline of each region, with region 1's first.
 pub fn assemble(terrain: Terrain, found: Borders, region_count: ProofOnly<Size>) -> List<Outline> {
   proved require terrain.is_sound(), found.is_sound(terrain), describes(found.list, terrain.map)
-  proved require is_numbered(terrain.map, region_count)
+  proved require is_numbered(terrain.map, region_count), terrain.has_connected_regions()
   claim never panics
   claim terminates
   claim result.size == region_count
   claim every index, outline in result { outline.is_complete(found.list, index + 1) }
   claim every index, outline in result { outline.encloses(found.list, terrain.map, index + 1) }
+  claim is_nested(result, found.list, terrain.map)
 
   prove is_ready(terrain, found) by { unfold is_ready(terrain, found) }
   prove every border in found.list { max(border.left, border.right) <= region_count } by {
@@ -135,8 +162,11 @@ pub fn assemble(terrain: Terrain, found: Borders, region_count: ProofOnly<Size>)
   }
 
   var used = SideSet(found.list.size)
-  var outlines = outer_rings(terrain, found, top_edges(terrain.map, region_count), edit used)
+  tops = top_edges(terrain.map, region_count)
+  var outlines = outer_rings(terrain, found, tops, edit used)
   add_holes(terrain, found, edit outlines, edit used)
+  prove are_placed(terrain, found, outlines, tops)
+  proof tree_is_right(terrain, found, outlines, tops)
   prove every index, outline in outlines {
     outline.encloses(found.list, terrain.map, index + 1)
   } by {
@@ -178,15 +208,26 @@ fn outer_rings(
   claim never panics
   claim terminates
   claim result.size == tops.size and is_under_way(terrain, found, result, used)
+  claim are_placed(terrain, found, result, tops)
 
   var outlines = List<Outline>()
   for at, top in tops {
     invariant outlines.size == at and is_under_way(terrain, found, outlines, used)
+    invariant are_placed(terrain, found, outlines, tops)
+    invariant every outline in outlines { outline.holes.is_empty() }
 
     side = side_along(terrain, found, top)
     above = side.opposite().region(found.list)
+    prove used.holds(side.opposite())
+        == (above != outside and outlines[above - 1].outer.has(side.opposite())) by {
+      if above != outside {
+        prove outlines[above - 1].times_used(side.opposite()) == Int(used.holds(side.opposite()))
+      }
+    }
+
     parent = if used.has(side.opposite()) { outlines[above - 1].parent } else { above }
     outlines.push(Outline { outer: follow(terrain, found, side, edit used), holes: [], parent })
+    prove is_placed(terrain, found, outlines, at, top)
   }
 
   outlines
@@ -202,6 +243,10 @@ fn add_holes(terrain: Terrain, found: Borders, edit outlines: List<Outline>, edi
   claim never panics
   claim terminates
   claim outlines.size == old outlines.size and is_under_way(terrain, found, outlines, used)
+  claim every index, was in old outlines {
+    outlines[index].outer == was.outer and outlines[index].parent == was.parent
+  }
+
   claim every side: Side {
     if side.is_in(found.list) and side.region(found.list) != outside { used.holds(side) }
   }

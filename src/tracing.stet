@@ -41,12 +41,14 @@ pub fn trace(cells: Picture, priority: Priority) -> Tracing {
       and outline.encloses(result.shapes.borders, map, index + 1)
   }
 
+  claim rings.is_nested(result.outlines, result.shapes.borders, map)
   claim result.areas.size == result.shapes.labels.size
   claim every index, area in result.areas { area == cell_count(map.rows, index + 1) }
 
   found_regions = regions.find(cells, priority)
   terrain = Terrain { cells, priority, map: found_regions.map }
   prove terrain.is_sound() by { unfold terrain.is_sound() }
+  prove terrain.has_connected_regions() by { unfold terrain.has_connected_regions() }
   found_borders = borders.find(terrain)
   outlines = rings.assemble(terrain, found_borders, proof_only(found_regions.labels.size))
   proof rows_are_numbered(found_regions.map, found_regions.labels, cells)

@@ -144,3 +144,30 @@ proof fn step_is_found(map: RegionMap, found: Map<Edge, Size>, step: Step) {
 
   claim if divides(map, step) { found.has(step.edge()) }
 }
+
+// At a checkerboard, both the winner's walk and the loser's go around the losing cell. The step
+// has the winner on its right.
+pub proof fn walks_turn_at_checkerboards(terrain: Terrain, step: Step) {
+  spec beyond = ahead_of(step.left_cell(), step.heading)
+
+  require terrain.is_sound(), terrain.priority.connects(terrain.cells, step.right_cell(), beyond)
+
+  spec next = terrain.leads_to(step)
+  claim divides(terrain.map, step)
+  claim next.left_cell() == step.left_cell() and next.right_cell() == beyond
+  claim terrain.leads_to(next.reversed()) == step.reversed()
+
+  prove divides(terrain.map, step) by { unfold terrain.is_sound() }
+  walks_turn_around_losers(terrain, step)
+  prove next.left_cell() == step.left_cell() and next.right_cell() == beyond by {
+    cases step.heading
+  }
+
+  priority.connecting_is_mutual(terrain.priority, terrain.cells, step.right_cell(), beyond)
+  prove ahead_of(next.reversed().right_cell(), next.reversed().heading) == step.right_cell() by {
+    cases step.heading
+  }
+
+  walks_turn_around_losers(terrain, next.reversed())
+  cases step.heading
+}
