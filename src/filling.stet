@@ -35,7 +35,7 @@ type Crossings = Map<Edge, RegionId>
 
 // Filling a picture's outlines never fails, and gives back that picture.
 pub proof fn round_trip(cells: Picture, priority: Priority) {
-  claim if tracing.trace(cells, priority) returns traced { fill(traced.shapes) == cells }
+  claim fill(tracing.trace(cells, priority).shapes) == cells
 }
 
 // The same goes for the corners that a user is given: they're on the grid, and each border's lead
@@ -55,6 +55,9 @@ pub proof fn corners_round_trip(cells: Picture, priority: Priority, index: Size)
 }
 
 pub fn fill(shapes: Shapes) -> Picture {
+  claim never panics
+  claim terminates
+
   // It draws nothing but what the shapes say, and draws any shapes that agree with each other.
   claim if succeeds {
     any map: RegionMap { depicts(shapes, map, result) }

@@ -6,7 +6,7 @@ import ./corners
 import ./grid { Coordinate }
 import ./picture { Label }
 import ./regions { RegionId, outside, region_name }
-import ./rings { Side, SideSet }
+import ./rings { Side, SideSet, is_ring_of }
 import ./steps { Point }
 import ./tracing { Shapes }
 import ./words { Error, Words }
@@ -19,18 +19,63 @@ type Document {
   border_places: Map<Number, BorderPlace> = Map(),
   rings: List<WrittenRing> = [],
 }
+  claim every border in @shapes.borders { corners.is_unbroken(border.steps) }
+  claim @border_places.size == @shapes.borders.size
+  claim every index, entry in @border_places.entry_list() { entry.value.index == index }
+  claim every ring in @rings { ring.sides.size > 0 }
 
 data BorderPlace { index: Size, line: Int }
 
 // A ring as it's written, before its borders are looked up.
-data WrittenRing { line: Int, region: RegionId, sides: List<WrittenSide> }
+data WrittenRing { line: Int, region: Number, sides: List<WrittenSide> }
 data WrittenSide { number: Number, is_reversed: Bool }
 
 WrittenSide is Shown {
   fn text(self) -> Text { "{if @is_reversed { "-" } else { "+" }}{@number}" }
 }
 
+// A number that no border has stands for a side that isn't in the list.
+spec fn Document.side(self, written: WrittenSide) -> Side {
+  border = @border_places.get(written.number)?.index else @shapes.borders.size
+  Side { border, is_reversed: written.is_reversed }
+}
+
+spec fn Document.sides(self, ring: WrittenRing) -> [Side] {
+  ring.sides.map(written => @side(written))
+}
+
+spec fn Document.times_used(self, written: [WrittenRing], side: Side) -> Int {
+  written.sum(ring => @sides(ring).count_of(side))
+}
+
+// Each ring is closed, and each side of each border is in one ring of the region that it names.
+spec fn Document.has_sound_rings(self) -> Bool {
+  list = @shapes.borders
+  (every ring in @rings { is_ring_of(@sides(ring), list, ring.region) }) and every side: Side {
+    @times_used(@rings, side) == Int(side.is_in(list) and side.region(list) != outside)
+  }
+}
+
 pub fn read(text: Str) -> Shapes {
+  claim never panics
+  claim terminates
+
+  // An open ring is always refused, and sound rings never are.
+  claim if parse(text) returns document {
+    if document.has_sound_rings() { succeeds and result == document.shapes } else { fails }
+  }
+
+  claim if parse(text) fails { fails }
+
+  document = parse(text)
+  document.check_rings()
+  document.shapes
+}
+
+fn parse(text: Str) -> Document {
+  claim never panics
+  claim terminates
+
   var started: Document? = none
   for index, line in text.lines() {
     var words = Words(index + 1, line)
@@ -44,9 +89,7 @@ pub fn read(text: Str) -> Shapes {
     if not words.is_empty() { fail words.expected("the end of the line") }
   }
 
-  finished = take started else fail Words(1, "").expected("\"size\"")
-  finished.check_rings()
-  finished.shapes
+  take started else fail Words(1, "").expected("\"size\"")
 }
 
 fn read_size(edit words: Words) -> Shapes {
@@ -111,10 +154,17 @@ fn Document.read_region(edit self, edit words: Words) {
 
   words.keyword("outer")
   @rings.push(read_ring(edit words, region))
-  while words.skip_if("hole") { @rings.push(read_ring(edit words, region)) }
+  while words.skip_if("hole") {
+    decreases words.bytes_left()
+
+    @rings.push(read_ring(edit words, region))
+  }
 }
 
-fn read_ring(edit words: Words, region: RegionId) -> WrittenRing {
+fn read_ring(edit words: Words, region: Number) -> WrittenRing {
+  claim if succeeds { result.sides.size > 0 }
+  claim words.bytes_left() <= (old words).bytes_left()
+
   var sides = List<WrittenSide>()
   while sides.is_empty() or not (words.is_empty() or words.peek() == "hole") {
     sides.push(words.read("a border with its direction, such as +3 or -3", parse_side))
@@ -144,10 +194,44 @@ fn parse_side(word: Str) -> WrittenSide? {
 // Checks that each region's rings are closed, and are made of exactly the borders that name it.
 // Filling by the borders is then the same as filling by the rings.
 fn Document.check_rings(self) {
+  claim never panics
+  claim terminates
+  claim succeeds == @has_sound_rings()
+
   var used = SideSet(@shapes.borders.size)
-  for ring in @rings { @check_ring(ring, edit used) }
+  for at, ring in @rings {
+    invariant used.is_for(@shapes.borders.size)
+    invariant every side: Side { Int(used.holds(side)) == @times_used(@rings[..at], side) }
+    invariant every done in @rings[..at] { is_ring_of(@sides(done), @shapes.borders, done.region) }
+    invariant every side: Side {
+      if used.holds(side) {
+        side.is_in(@shapes.borders) and side.region(@shapes.borders) != outside
+      }
+    }
+
+    prove every side: Side {
+      @times_used(@rings[..at], side) + @sides(ring).count_of(side) <= @times_used(@rings, side)
+    }
+
+    @check_ring(ring, edit used)
+  }
+
+  @check_all_used(used)
+}
+
+fn Document.check_all_used(self, used: SideSet) {
+  proved require used.is_for(@shapes.borders.size)
+  claim never panics
+  claim terminates
+  claim succeeds == every side: Side {
+    if side.is_in(@shapes.borders) and side.region(@shapes.borders) != outside { used.holds(side) }
+  }
 
   for number, place in @border_places {
+    invariant every done, at in @border_places {
+      _rest.has(done) or @has_both_sides(at.index, used)
+    }
+
     for is_reversed in [false, true] {
       side = Side { border: place.index, is_reversed }
       region = side.region(@shapes.borders)
@@ -157,12 +241,52 @@ fn Document.check_rings(self) {
       }
     }
   }
+
+  prove every index in 0..@shapes.borders.size { @has_both_sides(index, used) } by {
+    entry = @border_places.entry_list()[index]
+    prove @border_places.get(entry.key) == entry.value
+  }
+
+  prove every side: Side {
+    if side.is_in(@shapes.borders) and side.region(@shapes.borders) != outside { used.holds(side) }
+  } by {
+    prove @has_both_sides(side.border, used)
+  }
+}
+
+spec fn Document.has_both_sides(self, border: Size, used: SideSet) -> Bool {
+  border < @shapes.borders.size
+    and (@shapes.borders[border].right == outside
+      or used.holds(Side { border, is_reversed: false }))
+    and (@shapes.borders[border].left == outside or used.holds(Side { border, is_reversed: true }))
 }
 
 fn Document.check_ring(self, ring: WrittenRing, edit used: SideSet) {
+  proved require used.is_for(@shapes.borders.size), ring.sides.size > 0
+  claim never panics
+  claim terminates
+  claim used.is_for(@shapes.borders.size)
+  claim succeeds
+    == (is_ring_of(@sides(ring), @shapes.borders, ring.region) and every side: Side {
+      Int((old used).holds(side)) + @sides(ring).count_of(side) <= 1
+    })
+
+  claim if succeeds {
+    every side: Side {
+      Int(used.holds(side)) == Int((old used).holds(side)) + @sides(ring).count_of(side)
+    }
+  }
+
   list = @shapes.borders
   var sides = List<Side>()
-  for written in ring.sides {
+  for at, written in ring.sides {
+    invariant used.is_for(list.size) and sides == @sides(ring)[..at]
+    invariant every side in sides { side.is_in(list) and side.region(list) == ring.region }
+    invariant every side: Side {
+      Int(used.holds(side)) == Int((old used).holds(side)) + sides.count_of(side)
+    }
+
+    prove @sides(ring)[at] == @side(written)
     place =
       @border_places.get(written.number) else fail ring.error("there's no border {written.number}")
     side = Side { border: place.index, is_reversed: written.is_reversed }
@@ -170,13 +294,19 @@ fn Document.check_ring(self, ring: WrittenRing, edit used: SideSet) {
       fail ring.error("{written} has {region_name(side.region(list))} on its right")
     }
 
+    prove sides.count_of(side) < @sides(ring).count_of(side)
     if used.has(side) { fail ring.error("{written} is used twice") }
     used.add(side)
     sides.push(side)
   }
 
   for at, side in sides {
+    invariant every i in 0..at {
+      sides[i].end(list) == sides[if i + 1 == sides.size { 0 } else { i + 1 }].start(list)
+    }
+
     next = (at + 1) % sides.size
+    prove next == if at + 1 == sides.size { 0 } else { at + 1 }
     (end, start) = (side.last_step(list).end(), sides[next].first_step(list).start())
     if end != start {
       fail ring.error(

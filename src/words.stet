@@ -13,6 +13,8 @@ pub fn Words.new(line: Int, text: Str) -> Words { Words { line, rest: text.trim_
 
 pub fn Words.error(self, problem: Str) -> Error { Error { line: @line, problem } }
 
+pub spec fn Words.bytes_left(self) -> Int { @rest.size }
+
 pub fn Words.is_empty(self) -> Bool { @rest.is_empty() }
 
 // Returns the next word, which is empty at the end of the line.
