@@ -63,6 +63,8 @@ fn report(exit_code: u8, message: Str) -> u8 {
 }
 
 fn main() -> u8 {
+  claim never panics
+
   options = cli.read<Options>("outline") catch e { return cli.report(e) }
   run(options.command) catch failure {
     return match failure {

@@ -78,6 +78,7 @@ pub fn find(cells: Picture, priority: Priority) -> Regions {
   claim never panics
   claim terminates
   claim is_numbered(result.map, result.labels.size)
+  claim every id in 1..result.labels.size + 1 { result.labels.has(id) }
   claim shows(result.map, result.labels, cells)
   claim keeps_together(result.map, cells, priority)
 
@@ -91,6 +92,7 @@ pub fn find(cells: Picture, priority: Priority) -> Regions {
     for x in 0..Int(cells.width) {
       invariant is_done_before(x, y, map, labels, cells, priority)
       invariant is_numbered(map, labels.size)
+      invariant every id in 1..labels.size + 1 { labels.has(id) }
 
       if map.rows[y][x] == outside {
         id = labels.size + 1

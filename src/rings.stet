@@ -95,6 +95,11 @@ pub spec fn Outline.encloses(self, list: [Border], map: RegionMap, region: Int) 
   }
 }
 
+// Each region comes after its parent, so following parents ends at the outside.
+pub spec fn is_tree(outlines: [Outline]) -> Bool {
+  every index, outline in outlines { outline.parent <= index }
+}
+
 // The region is `ancestor`, or is somewhere below it in the tree.
 pub spec fn is_within(outlines: [Outline], region: Int, ancestor: Int) -> Bool {
   decreases max(region, 0)

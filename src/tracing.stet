@@ -18,6 +18,14 @@ pub data Shapes {
 // Both lists start with region 1. A u64 can count the cells of the largest grid, and an Int can't.
 pub data Tracing { shapes: Shapes, outlines: List<Outline>, areas: List<u64> }
 
+// Each region has a label, an area and a place in the tree.
+pub spec fn Tracing.is_printable(self) -> Bool {
+  @outlines.size == @shapes.labels.size
+    and @areas.size == @shapes.labels.size
+    and rings.is_tree(@outlines)
+    and every region in 1..@outlines.size + 1 { @shapes.labels.has(region) }
+}
+
 // The shapes are those of `cells`, whose regions are as in `map`.
 pub spec fn depicts(shapes: Shapes, map: RegionMap, cells: Picture) -> Bool {
   shapes.width == map.width
@@ -35,14 +43,13 @@ pub fn trace(cells: Picture, priority: Priority) -> Tracing {
     is_unbroken(border.steps) and borders.breaks_at_junctions(border.steps, cells)
   }
 
-  claim result.outlines.size == result.shapes.labels.size
+  claim result.is_printable()
   claim every index, outline in result.outlines {
     outline.is_complete(result.shapes.borders, index + 1)
       and outline.encloses(result.shapes.borders, map, index + 1)
   }
 
   claim rings.is_nested(result.outlines, result.shapes.borders, map)
-  claim result.areas.size == result.shapes.labels.size
   claim every index, area in result.areas { area == cell_count(map.rows, index + 1) }
 
   found_regions = regions.find(cells, priority)

@@ -34,7 +34,7 @@ test "a region is followed by all that's inside it" {
     """
 }
 
-test "the printed labels, areas and indents match the model" (seed: u64) {
+test "the printed labels, areas, indents and order match the model" (seed: u64) {
   sample = model.random_sample(seed)
   cells = sample.regions().flat_map(row => row)
   parents = sample.parents()
@@ -49,6 +49,7 @@ test "the printed labels, areas and indents match the model" (seed: u64) {
 
     depth = (line.size - line.trim_start().size) / 2
     expect ancestors[depth] == parents[region - 1]
+    if ancestors.get(depth + 1) is some(sibling) { expect sibling < region }
     ancestors.truncate(depth + 1)
     ancestors.push(region)
     printed.push(region)
