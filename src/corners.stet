@@ -91,6 +91,10 @@ pub fn to_path(points: [Point]) -> List<Step> {
     joins(result, points) and (result.is_empty() or is_unbroken(result))
   }
 
+  claim every other: List<Step> {
+    if succeeds and joins(other, points) { result == other }
+  }
+
   var path = List<Step>()
   for at, to in points {
     invariant joins(path, points[..at]) and has_no_slant(points[..at])
@@ -98,6 +102,12 @@ pub fn to_path(points: [Point]) -> List<Step> {
       or (at > 0 and is_unbroken(path) and path[path.size - 1].end() == points[at - 1])
 
     if at > 0 { add_line(edit path, points[at - 1], to) }
+  }
+
+  prove every other: List<Step> {
+    if joins(other, points) { path == other }
+  } by {
+    only_one_path(path, other, points)
   }
 
   path
@@ -159,8 +169,4 @@ pub proof fn round_trip(path: List<Step>, width: Coordinate, height: Coordinate)
 
   claim every point in of_path(path) { fits(point, width, height) }
   claim to_path(of_path(path)) == path
-
-  points = of_path(path)
-  prove has_no_slant(points)
-  if to_path(points) returns back { only_one_path(back, path, points) }
 }

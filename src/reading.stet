@@ -7,6 +7,7 @@ import ./grid { Coordinate }
 import ./picture { Label }
 import ./regions { RegionId, outside, region_name }
 import ./rings { Side, SideSet, is_ring_of }
+import ./spelling
 import ./steps { Point }
 import ./tracing { Shapes }
 import ./words { Error, Words }
@@ -100,6 +101,23 @@ fn read_size(edit words: Words) -> Shapes {
 }
 
 fn Document.read_entry(edit self, edit words: Words) {
+  // A border's line, as it's written, adds that very border.
+  spec line = old words.remaining()
+  claim every number: Number {
+    every border: Border {
+      every points: List<Point> {
+        if line.size >= 2
+            and line[0] == "border"
+            and line[1] == signed_decimal(number)
+            and not (old @border_places).has(number)
+            and spelling.spells(line[2..], border, points)
+            and are_on_grid(points, old @shapes) {
+          succeeds and words.is_empty() and @shapes.borders == old @shapes.borders + [border]
+        }
+      }
+    }
+  }
+
   if words.skip_if("border") {
     @read_border(edit words)
   } else if words.skip_if("region") {
@@ -109,7 +127,26 @@ fn Document.read_entry(edit self, edit words: Words) {
   }
 }
 
+spec fn are_on_grid(points: [Point], shapes: Shapes) -> Bool {
+  every point in points { corners.fits(point, shapes.width, shapes.height) }
+}
+
 fn Document.read_border(edit self, edit words: Words) {
+  spec line = old words.remaining()
+  claim every number: Number {
+    every border: Border {
+      every points: List<Point> {
+        if line.size >= 1
+            and line[0] == signed_decimal(number)
+            and not (old @border_places).has(number)
+            and spelling.spells(line[1..], border, points)
+            and are_on_grid(points, old @shapes) {
+          succeeds and words.is_empty() and @shapes.borders == old @shapes.borders + [border]
+        }
+      }
+    }
+  }
+
   number = words.read("a border's number", parse_number)
   if @border_places.has(number) { fail words.error("there's already a border {number}") }
 
@@ -119,11 +156,10 @@ fn Document.read_border(edit self, edit words: Words) {
   right = words.read("a region's number or \"outside\"", parse_region)
   words.keyword("points")
 
-  var points: List<Point> = [@read_point(edit words)]
-  while not words.is_empty() { points.push(@read_point(edit words)) }
-
-  path = corners.to_path(points) catch line {
-    fail words.error("the line from {line.from} to {line.to} is slanted")
+  prove line.size >= 6 and words.remaining() == line[6..]
+  points = @read_points(edit words)
+  path = corners.to_path(points) catch slant {
+    fail words.error("the line from {slant.from} to {slant.to} is slanted")
   }
 
   if path.is_empty() {
@@ -134,8 +170,47 @@ fn Document.read_border(edit self, edit words: Words) {
   @shapes.borders.push(Border { left, right, steps: path })
 }
 
+fn Document.read_points(self, edit words: Words) -> List<Point> {
+  claim if succeeds { words.is_empty() and are_on_grid(result, @shapes) }
+  claim every written: List<Point> {
+    if written.size > 0
+        and old words.remaining() == spelling.point_words(written)
+        and are_on_grid(written, @shapes) {
+      succeeds and result == written
+    }
+  }
+
+  var points = List<Point>()
+  while points.is_empty() or not words.is_empty() {
+    invariant are_on_grid(points, @shapes)
+    invariant points.size <= old words.remaining().size
+      and words.remaining() == (old words.remaining())[points.size..]
+    invariant every written: List<Point> {
+      if old words.remaining() == spelling.point_words(written) and are_on_grid(written, @shapes) {
+        points == written[..points.size]
+      }
+    }
+
+    decreases words.remaining().size
+
+    points.push(@read_point(edit words))
+  }
+
+  points
+}
+
 fn Document.read_point(self, edit words: Words) -> Point {
   claim if succeeds { corners.fits(result, @shapes.width, @shapes.height) }
+  claim if succeeds {
+    old words.remaining().size > 0 and words.remaining() == (old words.remaining())[1..]
+  }
+
+  claim every written: Point {
+    if old words.remaining().first() == spelling.point_word(written)
+        and corners.fits(written, @shapes.width, @shapes.height) {
+      succeeds and result == written
+    }
+  }
 
   point = words.read("a point, such as 3,4", parse_point)
   if point.x > @shapes.width or point.y > @shapes.height {
@@ -173,15 +248,33 @@ fn read_ring(edit words: Words, region: Number) -> WrittenRing {
   WrittenRing { line: words.line, region, sides }
 }
 
-fn parse_whole(word: Str) -> Size? { Size.of(try word.parse_digits(10)) }
+fn parse_whole(word: Str) -> Size? {
+  claim every number: Size {
+    if word == signed_decimal(number) { result == number }
+  }
+
+  Size.of(try word.parse_digits(10))
+}
+
 fn parse_number(word: Str) -> Number? { Number.of(try parse_whole(word)) }
 fn parse_extent(word: Str) -> Coordinate? { Coordinate.of(try parse_number(word)) }
 
 fn parse_region(word: Str) -> RegionId? {
+  claim every region: RegionId {
+    if word == spelling.region_word(region) { result == region }
+  }
+
   if word == "outside" { outside } else { try parse_number(word) }
 }
 
 fn parse_point(word: Str) -> Point? {
+  claim every point: Point {
+    if word == spelling.point_word(point)
+        and corners.fits(point, Coordinate.max_value(), Coordinate.max_value()) {
+      result == point
+    }
+  }
+
   (x, y) = word.cut(',')
   Point { x: try parse_whole(x), y: try parse_whole(try y) }
 }

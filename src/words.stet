@@ -13,14 +13,67 @@ pub fn Words.new(line: Int, text: Str) -> Words { Words { line, rest: text.trim_
 
 pub fn Words.error(self, problem: Str) -> Error { Error { line: @line, problem } }
 
+// The words of a text that doesn't start with a blank.
+pub spec fn split(text: [u8]) -> [[u8]] {
+  opaque
+
+  decreases text.size
+  claim (result.size == 0) == (text.size == 0)
+
+  if text.size == 0 { return [] }
+
+  end = text.find_where(byte => byte is ' ' | '\t') else return [text]
+  [text[..end]] + split(text[end + 1..].trim_start())
+}
+
+pub spec fn is_word(word: [u8]) -> Bool {
+  word.size > 0 and every byte in word { byte > ' ' }
+}
+
+pub spec fn each_after_a_space(list: [[u8]]) -> [u8] { list.flat_map(word => " " + word) }
+
+// Words that are written with a space between them split back into those words.
+pub proof fn splits_back(first: [u8], others: [[u8]]) {
+  require is_word(first), every word in others { is_word(word) }
+  require (first + each_after_a_space(others)).size <= Size.max_items()
+  decreases others.size
+
+  spec text = first + each_after_a_space(others)
+  claim split(text) == [first] + others
+
+  unfold split(text)
+  if others.size > 0 {
+    tail = others[0] + each_after_a_space(others[1..])
+    prove others == [others[0]] + others[1..]
+    prove text == first + " " + tail
+    prove text.find_where(byte => byte is ' ' | '\t') == first.size
+    prove text[first.size + 1..] == tail and tail.trim_start() == tail
+    splits_back(others[0], others[1..])
+  }
+}
+
+pub spec fn Words.remaining(self) -> [[u8]] { split(@rest) }
 pub spec fn Words.bytes_left(self) -> Int { @rest.size }
 
 pub fn Words.is_empty(self) -> Bool { @rest.is_empty() }
 
 // Returns the next word, which is empty at the end of the line.
-pub fn Words.peek(self) -> Str { @rest[..@rest.find_in(blank) else @rest.size] }
+pub fn Words.peek(self) -> Str {
+  claim result == if @is_empty() { "" } else { @remaining()[0] }
 
-pub fn Words.skip(edit self) { @skip_bytes(@peek().size) }
+  proof unfold split(@rest)
+  @rest[..@rest.find_in(blank) else @rest.size]
+}
+
+pub fn Words.skip(edit self) {
+  claim @remaining() == (old @remaining())[min(1, old @remaining().size)..]
+
+  spec before = @rest.bytes
+  spec end = @peek().size
+  proof unfold split(before)
+  prove if end < before.size { before[end..].trim_start() == before[end + 1..].trim_start() }
+  @skip_bytes(@peek().size)
+}
 
 fn Words.skip_bytes(edit self, count: Size) { @rest = @rest[count..].trim_start() }
 

@@ -3,7 +3,9 @@ import ./borders { Border }
 import ./corners
 import ./regions { RegionId, outside }
 import ./rings { Outline, Ring, is_tree }
+import ./spelling
 import ./tracing { Tracing }
+import ./words
 
 // Passes the text to `add` a line at a time.
 pub fn write<E>(traced: Tracing, add: fn([u8]) fails E) {
@@ -22,9 +24,42 @@ fn region_word(region: RegionId) -> Text {
 }
 
 fn border_line(number: Int, border: Border) -> Text {
+  spec written = words.split(result.bytes[..result.size - 1])
+  claim result.ends_with("\n") and written.size >= 2
+  claim written[0] == "border" and written[1] == signed_decimal(number)
+  claim if corners.is_unbroken(border.steps) {
+    spelling.spells(written[2..], border, corners.of_path(border.steps))
+  }
+
   var line = "border {number} left {region_word(border.left)} right {region_word(border.right)}"
   line.add(" points")
-  for point in corners.of_path(border.steps) { line.add(" {point}") }
+  spec head: [[u8]] = [
+    signed_decimal(number),
+    "left",
+    spelling.region_word(border.left),
+    "right",
+    spelling.region_word(border.right),
+    "points",
+  ]
+  prove line == "border" + words.each_after_a_space(head)
+  points = corners.of_path(border.steps)
+  for at, point in points {
+    invariant line
+      == "border"
+        + words.each_after_a_space(head)
+        + words.each_after_a_space(spelling.point_words(points[..at]))
+
+    proof unfold spelling.point_word(point)
+    line.add(" {point}")
+  }
+
+  prove every word in head { words.is_word(word) }
+  prove every point in points { words.is_word(spelling.point_word(point)) } by {
+    unfold spelling.point_word(point)
+  }
+
+  proof words.splits_back("border", head + spelling.point_words(points))
+  prove words.split(line) == ["border"] + head + spelling.point_words(points)
   line + "\n"
 }
 
