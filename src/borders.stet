@@ -114,6 +114,28 @@ pub spec fn breaks_at_junctions(path: [Step], cells: Picture) -> Bool {
     and (start == end or (is_junction(cells, start) and is_junction(cells, end)))
 }
 
+// Where two cells connect diagonally, the path turns away, and never cuts between them.
+pub spec fn spares_winners(path: [Step], cells: Picture, priority: Priority) -> Bool {
+  every at in 1..path.size {
+    turns_around_losers(path[at - 1], path[at].heading, cells, priority)
+  }
+}
+
+spec fn turns_around_losers(step: Step, next: Heading, cells: Picture, priority: Priority) -> Bool {
+  opaque
+
+  (left, right) = (step.left_cell(), step.right_cell())
+  if priority.connects(cells, right, ahead_of(left, step.heading)) {
+    return next == turn_left(step.heading)
+  }
+
+  if priority.connects(cells, left, ahead_of(right, step.heading)) {
+    return next == turn_right(step.heading)
+  }
+
+  true
+}
+
 // What's been found so far is right, though there may be more to find.
 pub spec fn Borders.is_sound(self, terrain: Terrain) -> Bool {
   (every border in @list {
@@ -186,6 +208,9 @@ pub fn find(terrain: Terrain) -> Borders {
   claim never panics
   claim terminates
   claim result.is_sound(terrain) and describes(result.list, terrain.map)
+  claim every border in result.list {
+    spares_winners(border.steps, terrain.cells, terrain.priority)
+  }
 
   var borders = Borders {}
   add_borders(edit borders, terrain, only_from_junctions: true)
@@ -196,6 +221,12 @@ pub fn find(terrain: Terrain) -> Borders {
     borders.index_of.has(edge) == divides(terrain.map, edge.forward())
   } by {
     step_is_found(terrain.map, borders.index_of, edge.forward())
+  }
+
+  prove every border in borders.list {
+    spares_winners(border.steps, terrain.cells, terrain.priority)
+  } by {
+    stretch_spares_winners(terrain, border.steps)
   }
 
   borders

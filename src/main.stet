@@ -43,6 +43,15 @@ fn print_outlines(file: cli.FileOrDash?, options: TraceOptions) {
 }
 
 fn print_grid(file: cli.FileOrDash?) {
+  // Nothing is printed unless the rings and the shapes have both passed their checks.
+  claim never uses Stdout except [io.with_stdout]
+  claim before io.with_stdout(_) { reading.read returned _ and filling.fill returned _ }
+  claim if succeeds {
+    any read_input(_) returned text {
+      io.printed() == picture.to_text(filling.fill(reading.read(text))).bytes
+    }
+  }
+
   input = read_input(file)
   shapes = reading.read(input) catch e { fail Failure.invalid_input(e.message()) }
   cells = filling.fill(shapes) catch e { fail Failure.invalid_input(e.message()) }

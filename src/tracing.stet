@@ -40,7 +40,9 @@ pub fn trace(cells: Picture, priority: Priority) -> Tracing {
   claim terminates
   claim depicts(result.shapes, map, cells)
   claim every border in result.shapes.borders {
-    is_unbroken(border.steps) and borders.breaks_at_junctions(border.steps, cells)
+    is_unbroken(border.steps)
+      and borders.breaks_at_junctions(border.steps, cells)
+      and borders.spares_winners(border.steps, cells, priority)
   }
 
   claim result.is_printable()

@@ -171,3 +171,15 @@ pub proof fn walks_turn_at_checkerboards(terrain: Terrain, step: Step) {
   walks_turn_around_losers(terrain, next.reversed())
   cases step.heading
 }
+
+proof fn stretch_spares_winners(terrain: Terrain, path: [Step]) {
+  require terrain.is_sound(), terrain.is_stretch(path)
+  claim spares_winners(path, terrain.cells, terrain.priority)
+
+  prove every at in 1..path.size {
+    turns_around_losers(path[at - 1], path[at].heading, terrain.cells, terrain.priority)
+  } by {
+    unfold turns_around_losers(path[at - 1], path[at].heading, terrain.cells, terrain.priority)
+    walks_turn_around_losers(terrain, path[at - 1])
+  }
+}
