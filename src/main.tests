@@ -40,6 +40,8 @@ test "--priority decides who connects" with scenarios {
     expect run_command("trace checker --priority ba").stdout.contains("region 2 'b' area 2 ")
     expect run_command("trace -p '- b' checker").stdout.contains("region 2 'b' area 2 ")
     expect run_command("trace checker -p aba") == refusal(2, "--priority: 'a' is listed twice")
+    expect run_command("trace checker -p 'a\t'")
+      == refusal(2, "--priority: U+0009 is invisible, so it can't be a label")
   })
 }
 
@@ -103,6 +105,10 @@ test "fill says what's wrong with an edit, and prints no grid" with scenarios {
       == refusal(1, "cell 4,1 is in both region 9 and region 7")
     expect run_command("fill", input: checker_outlines.replace("size 2", "size 3"))
       == refusal(1, "cell 2,0 is in no region")
+
+    same_sides = island("1,1 2,1 2,2 1,2 1,1").replace("right 9", "right 7")
+    expect run_command("fill", input: same_sides.replace("\nregion 9 'b' outer", " hole"))
+      == refusal(1, "the edge from 1,1 to 2,1 has the same region on both sides")
   })
 }
 
