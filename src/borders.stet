@@ -186,10 +186,8 @@ fn Terrain.next_along(self, step: Step) -> Step? {
   }
 
   next = @next_around(step)
-  prove next == @leads_to(step) by { unfold @leads_to(step) }
-  prove @next_around(next.reversed()) == @leads_to(next.reversed()) by {
-    unfold @leads_to(next.reversed())
-  }
+  prove next == @leads_to(step)
+  prove @next_around(next.reversed()) == @leads_to(next.reversed())
 
   proof sides_part_at_junctions(self, step)
   if @next_around(next.reversed()) == step.reversed() { next } else { none }
@@ -270,14 +268,9 @@ fn add_borders(edit borders: Borders, terrain: Terrain, only_from_junctions: Boo
   }
 
   for y in 0..Int(terrain.map.height) + 1 {
-    invariant has_steps_before(0, y, 0, borders.index_of, terrain, only_from_junctions)
-
     for x in 0..Int(terrain.map.width) + 1 {
-      invariant has_steps_before(x, y, 0, borders.index_of, terrain, only_from_junctions)
-
       for at, heading in Heading.all {
         invariant has_steps_before(x, y, at, borders.index_of, terrain, only_from_junctions)
-        invariant borders.is_sound(terrain)
         invariant only_from_junctions or borders.has_all_junctions(terrain)
 
         step = Step.leaving(Point { x, y }, heading) else continue

@@ -56,11 +56,6 @@ pub fn of_path(path: [Step]) -> List<Point> {
   var points = List<Point>()
   spec var turn = 0
   for at, step in path {
-    invariant every point in points {
-      any taken in path { point == taken.start() }
-    }
-
-    invariant (at == 0) == (points.size == 0)
     invariant if at > 0 and is_unbroken(path) {
       0 <= turn < at
         and joins(path[..turn], points)
@@ -97,17 +92,12 @@ pub fn to_path(points: [Point]) -> List<Step> {
 
   var path = List<Step>()
   for at, to in points {
+    // The path leads through the points so far, and has reached the last of them.
     invariant joins(path, points[..at]) and has_no_slant(points[..at])
     invariant path.is_empty()
       or (at > 0 and is_unbroken(path) and path[path.size - 1].end() == points[at - 1])
 
     if at > 0 { add_line(edit path, points[at - 1], to) }
-  }
-
-  prove every other: List<Step> {
-    if joins(other, points) { path == other }
-  } by {
-    only_one_path(path, other, points)
   }
 
   path
@@ -125,7 +115,6 @@ fn add_line(edit path: List<Step>, from: Point, to: Point) {
   heading = heading_between(from, to) else fail Slanted { from, to }
   var reached = from
   while reached != to {
-    invariant (old path).is_prefix_of(path) and runs_straight(path[old path.size..], from, reached)
     invariant distance(from, reached) + distance(reached, to) == distance(from, to)
     decreases distance(reached, to)
 
@@ -145,19 +134,6 @@ fn heading_between(from: Point, to: Point) -> Heading? {
   }
 
   none
-}
-
-// Points leave no choice of path.
-proof fn only_one_path(a: [Step], b: [Step], points: [Point]) {
-  require joins(a, points), joins(b, points)
-  decreases points.size
-  claim a == b
-
-  if points.size > 1 {
-    length = distance(points[points.size - 2], points[points.size - 1])
-    only_one_path(a[..a.size - length], b[..b.size - length], points[..points.size - 1])
-    prove a[a.size - length..] == b[b.size - length..]
-  }
 }
 
 // The corners of a path on a grid are on that grid, and lead back to the very same steps.

@@ -48,10 +48,6 @@ pub proof fn corners_round_trip(cells: Picture, priority: Priority, index: Size)
       }) and corners.to_path(corners.of_path(border.steps)) == border.steps
     }
   }
-
-  if tracing.trace(cells, priority).shapes.borders.get(index) is some(border) {
-    corners.round_trip(border.steps, cells.width, cells.height)
-  }
 }
 
 pub fn fill(shapes: Shapes) -> Picture {

@@ -182,7 +182,6 @@ fn Document.read_points(self, edit words: Words) -> List<Point> {
 
   var points = List<Point>()
   while points.is_empty() or not words.is_empty() {
-    invariant are_on_grid(points, @shapes)
     invariant points.size <= old words.remaining().size
       and words.remaining() == (old words.remaining())[points.size..]
     invariant every written: List<Point> {
@@ -293,14 +292,8 @@ fn Document.check_rings(self) {
 
   var used = SideSet(@shapes.borders.size)
   for at, ring in @rings {
-    invariant used.is_for(@shapes.borders.size)
     invariant every side: Side { Int(used.holds(side)) == @times_used(@rings[..at], side) }
     invariant every done in @rings[..at] { is_ring_of(@sides(done), @shapes.borders, done.region) }
-    invariant every side: Side {
-      if used.holds(side) {
-        side.is_in(@shapes.borders) and side.region(@shapes.borders) != outside
-      }
-    }
 
     prove every side: Side {
       @times_used(@rings[..at], side) + @sides(ring).count_of(side) <= @times_used(@rings, side)

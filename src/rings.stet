@@ -320,7 +320,6 @@ fn side_along(terrain: Terrain, found: Borders, step: Step) -> Side {
   claim result.opposite().region(found.list) == left_of(terrain.map, step)
 
   proof side_of_step(terrain, found, step)
-  proof unfold side_of(terrain, found, step)
   border = found.index_of.get(step.edge()) else panic("an edge between regions is on a border")
   Side { border, is_reversed: found.list[border].right != right_of(terrain.map, step) }
 }

@@ -56,8 +56,6 @@ pub fn trace(cells: Picture, priority: Priority) -> Tracing {
 
   found_regions = regions.find(cells, priority)
   terrain = Terrain { cells, priority, map: found_regions.map }
-  prove terrain.is_sound() by { unfold terrain.is_sound() }
-  prove terrain.has_connected_regions() by { unfold terrain.has_connected_regions() }
   found_borders = borders.find(terrain)
   outlines = rings.assemble(terrain, found_borders, proof_only(found_regions.labels.size))
   proof rows_are_numbered(found_regions.map, found_regions.labels, cells)
@@ -85,10 +83,7 @@ fn count_cells(map: RegionMap, region_count: Size) -> List<u64> {
 
   var areas = List.filled(region_count, u64(0))
   for y, row in map.rows {
-    invariant every area in areas { area <= y * Coordinate.max_value() }
-
     for x, region in row {
-      invariant areas.size == region_count
       invariant every area in areas { area <= y * Coordinate.max_value() + x }
 
       areas[region - 1] += 1

@@ -24,8 +24,6 @@ proof fn step_jumps(step: Step, across: Step) {
       - Int(step == across.reversed())
       + end_term(step.end(), across)
       - end_term(step.start(), across)
-
-  cases step.heading, across.heading
 }
 
 // Apart from its ends, a path's count differs between two neighbors only if it runs between them.
@@ -41,9 +39,4 @@ pub proof fn path_jumps(path: [Step], across: Step) {
 
   step_jumps(path[path.size - 1], across)
   if path.size > 1 { path_jumps(path[..path.size - 1], across) }
-}
-
-pub proof fn is_zero_above_the_grid(path: [Step], cell: Cell) {
-  require cell.y < 0
-  claim of_path(path, cell) == 0
 }

@@ -41,12 +41,9 @@ pub proof fn splits_back(first: [u8], others: [[u8]]) {
   spec text = first + each_after_a_space(others)
   claim split(text) == [first] + others
 
-  unfold split(text)
   if others.size > 0 {
     tail = others[0] + each_after_a_space(others[1..])
-    prove others == [others[0]] + others[1..]
     prove text == first + " " + tail
-    prove text.find_where(byte => byte is ' ' | '\t') == first.size
     prove text[first.size + 1..] == tail and tail.trim_start() == tail
     splits_back(others[0], others[1..])
   }
@@ -61,17 +58,12 @@ pub fn Words.is_empty(self) -> Bool { @rest.is_empty() }
 pub fn Words.peek(self) -> Str {
   claim result == if @is_empty() { "" } else { @remaining()[0] }
 
-  proof unfold split(@rest)
   @rest[..@rest.find_in(blank) else @rest.size]
 }
 
 pub fn Words.skip(edit self) {
   claim @remaining() == (old @remaining())[min(1, old @remaining().size)..]
 
-  spec before = @rest.bytes
-  spec end = @peek().size
-  proof unfold split(before)
-  prove if end < before.size { before[end..].trim_start() == before[end + 1..].trim_start() }
   @skip_bytes(@peek().size)
 }
 

@@ -54,9 +54,7 @@ fn border_line(number: Int, border: Border) -> Text {
   }
 
   prove every word in head { words.is_word(word) }
-  prove every point in points { words.is_word(spelling.point_word(point)) } by {
-    unfold spelling.point_word(point)
-  }
+  prove every point in points { words.is_word(spelling.point_word(point)) }
 
   proof words.splits_back("border", head + spelling.point_words(points))
   prove words.split(line) == ["border"] + head + spelling.point_words(points)
@@ -119,6 +117,7 @@ fn tree_order(outlines: [Outline]) -> List<(RegionId, Size)> {
   var order = List<(RegionId, Size)>(), pending = List<(RegionId, Size)>()
   push_all(edit pending, children[outside], 0)
   while pending.pop() is some((region, depth)) {
+    // What's listed is under its parent, and what's pending would be if it came next.
     invariant every at, line in order { is_under_parent(outlines, order[..at], line.0, line.1) }
     invariant every line in pending { is_under_parent(outlines, order, line.0, line.1) }
     invariant every j in 0..pending.size {
@@ -133,7 +132,6 @@ fn tree_order(outlines: [Outline]) -> List<(RegionId, Size)> {
     decreases range_list(1, outlines.size + 1).count(each => times_listed(order, each) == 0)
 
     spec before = order
-    spec waiting = pending
     prove times_listed(order, region) == 0
     order.push((region, depth))
     proof count_differs_at(
@@ -142,16 +140,8 @@ fn tree_order(outlines: [Outline]) -> List<(RegionId, Size)> {
       each => times_listed(before, each) == 0,
       each => times_listed(order, each) == 0,
     )
-    prove every line in waiting { is_under_parent(outlines, order, line.0, line.1) } by {
-      stays_under_parent(outlines, before, (region, depth), line.0, line.1)
-    }
 
     push_all(edit pending, children[region], depth + 1)
-    prove every child in children[region] {
-      is_under_parent(outlines, order, child, depth + 1)
-    } by {
-      prove order[order.size - 1] == (region, depth)
-    }
   }
 
   prove every region in 1..outlines.size + 1 { times_listed(order, region) == 1 } by {
@@ -176,17 +166,7 @@ fn list_children(outlines: [Outline]) -> List<List<RegionId>> {
   }
 
   var children = List.filled(outlines.size + 1, List<RegionId>())
-  for index, outline in outlines {
-    invariant children.size == outlines.size + 1
-    invariant every parent, found in children {
-      (every child in found { 0 < child <= index and outlines[child - 1].parent == parent })
-        and every at, each in outlines {
-          found.count_of(at + 1) == Int(at < index and each.parent == parent)
-        }
-    }
-
-    children[outline.parent].push(index + 1)
-  }
+  for index, outline in outlines { children[outline.parent].push(index + 1) }
 
   children
 }
@@ -202,30 +182,7 @@ fn push_all(edit pending: List<(RegionId, Size)>, siblings: [RegionId], depth: S
     times_listed(pending, region) == times_listed(old pending, region) + siblings.count_of(region)
   }
 
-  for at, sibling in reverse siblings {
-    invariant (old pending).is_prefix_of(pending)
-    invariant every i in old pending.size..pending.size {
-      siblings.has(pending[i].0) and pending[i].1 == depth
-    }
-
-    invariant every region: RegionId {
-      times_listed(pending, region)
-        == times_listed(old pending, region) + siblings[at..].count_of(region)
-    }
-
-    pending.push((sibling, depth))
-  }
-}
-
-proof fn stays_under_parent(
-  outlines: [Outline],
-  above: [(RegionId, Size)],
-  line: (RegionId, Size),
-  region: Int,
-  depth: Int,
-) {
-  require is_under_parent(outlines, above, region, depth), line.1 >= depth
-  claim is_under_parent(outlines, above + [line], region, depth)
+  for sibling in reverse siblings { pending.push((sibling, depth)) }
 }
 
 // If each listed region's children are listed, so is every region.

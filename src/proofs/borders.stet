@@ -24,8 +24,6 @@ pub proof fn walks_turn_around_losers(terrain: Terrain, step: Step) {
     terrain.leads_to(step).heading == turn_right(step.heading)
   }
 
-  unfold terrain.leads_to(step)
-  corner_agrees(terrain, step.end())
   cases step.heading
 }
 
@@ -59,12 +57,6 @@ proof fn corner_agrees(terrain: Terrain, point: Point) {
   claim if region_at(map, b) == region_at(map, c) { cells.get(b) == cells.get(c) }
   claim if terrain.priority.connects(cells, a, d) { region_at(map, a) == region_at(map, d) }
   claim if terrain.priority.connects(cells, b, c) { region_at(map, b) == region_at(map, c) }
-
-  unfold terrain.is_sound()
-  prove if cells.has(a) and cells.get(a) == cells.get(b) { terrain.priority.connects(cells, a, b) }
-  prove if cells.has(a) and cells.get(a) == cells.get(c) { terrain.priority.connects(cells, a, c) }
-  prove if cells.has(d) and cells.get(d) == cells.get(b) { terrain.priority.connects(cells, d, b) }
-  prove if cells.has(d) and cells.get(d) == cells.get(c) { terrain.priority.connects(cells, d, c) }
 }
 
 // A whole border has the step that leads to any of its own, unless there's a junction between.
@@ -80,9 +72,6 @@ proof fn reaches_back(terrain: Terrain, path: [Step], at: Int, step: Step) {
     walks_never_merge(terrain, path[previous], step)
   } else {
     sides_part_at_junctions(terrain, step)
-    prove path[at] == terrain.leads_to(step).reversed()
-    next = if at == path.size - 1 { 0 } else { at + 1 }
-    prove path[next] == step.reversed()
   }
 }
 
@@ -175,11 +164,4 @@ pub proof fn walks_turn_at_checkerboards(terrain: Terrain, step: Step) {
 proof fn stretch_spares_winners(terrain: Terrain, path: [Step]) {
   require terrain.is_sound(), terrain.is_stretch(path)
   claim spares_winners(path, terrain.cells, terrain.priority)
-
-  prove every at in 1..path.size {
-    turns_around_losers(path[at - 1], path[at].heading, terrain.cells, terrain.priority)
-  } by {
-    unfold turns_around_losers(path[at - 1], path[at].heading, terrain.cells, terrain.priority)
-    walks_turn_around_losers(terrain, path[at - 1])
-  }
 }

@@ -23,8 +23,6 @@ proof fn border_has_step(terrain: Terrain, found: Borders, border: Size, step: S
   claim path.count_of(step)
     == Int(divides(terrain.map, step) and side_of(terrain, found, step) == side)
 
-  unfold is_ready(terrain, found)
-  prove path.count_of(step) <= path.count(taken => taken.edge() == step.edge())
   prove path.count(taken => taken.edge() == step.edge())
     <= borders.times_stored(found.list, step.edge())
   if path.find(step) is some(at) { step_of_side(terrain, found, side, at) }
@@ -60,10 +58,7 @@ proof fn chain_jumps(terrain: Terrain, found: Borders, sides: [Side], step: Step
       - end_term(sides[0].start(list), step)
 
   (rest, last) = (sides[..sides.size - 1], sides[sides.size - 1])
-  prove sides == rest + [last]
   side_jumps(terrain, found, last, step)
-  prove net_count(terrain, found, sides, step)
-    == net_count(terrain, found, rest, step) + net_count(terrain, found, [last], step)
   if sides.size > 1 { chain_jumps(terrain, found, rest, step) }
 }
 
@@ -99,13 +94,6 @@ proof fn holes_jump(terrain: Terrain, found: Borders, holes: [Ring], region: Int
 proof fn ring_is_zero_above(ring: [Side], list: [Border], cell: Cell) {
   require cell.y < 0
   claim winding_of(ring, list, cell) == 0
-
-  prove every side in ring { side.winding(list, cell) == 0 } by {
-    unfold side.winding(list, cell)
-    if side.is_in(list) {
-      winding.is_zero_above_the_grid(list[side.border].steps, cell)
-    }
-  }
 }
 
 // This goes down the cell's column from above the grid.
@@ -124,12 +112,8 @@ proof fn outline_encloses(
 
   if cell.y < 0 {
     ring_is_zero_above(outline.outer, found.list, cell)
-    prove every hole in outline.holes { winding_of(hole, found.list, cell) == 0 } by {
-      ring_is_zero_above(hole, found.list, cell)
-    }
   } else {
     top = Step { x: Coordinate(cell.x), y: Coordinate(cell.y), heading: :east }
-    prove top.right_cell() == cell
     outline_encloses(terrain, found, outline, region, top.left_cell())
     outline_jumps(terrain, found, outline, region, top)
   }

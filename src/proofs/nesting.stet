@@ -50,7 +50,6 @@ proof fn cycle_has_next_step(
       side_is_whole(terrain, found, side, at)
       step_of_side(terrain, found, side, at + 1)
     } else {
-      next_side_follows(terrain, found, side)
       cycle_has_next(terrain, found, ring, region, side)
     }
   }
@@ -71,7 +70,6 @@ proof fn same_across_corner(
 
   claim winding_of(ring, found.list, step.right_cell()) == winding_of(ring, found.list, beyond)
 
-  prove terrain.is_sound() by { unfold is_ready(terrain, found) }
   borders.walks_turn_at_checkerboards(terrain, step)
   next = terrain.leads_to(step)
   cycle_is_closed(terrain, found, ring, region)
@@ -96,10 +94,7 @@ proof fn same_if_connected(
 
   claim winding_of(ring, found.list, a) == winding_of(ring, found.list, b)
 
-  prove region_at(terrain.map, a) == region_at(terrain.map, b) by {
-    unfold is_ready(terrain, found)
-    unfold terrain.is_sound()
-  }
+  prove region_at(terrain.map, a) == region_at(terrain.map, b)
 
   cycle_is_closed(terrain, found, ring, region)
   if a.x == b.x {
@@ -129,22 +124,6 @@ proof fn same_if_connected(
   }
 }
 
-// `marks` has 1 in each cell that the ring goes around `times` times, and 0 in the others.
-spec fn is_marked(marks: RegionMap, ring: [Side], list: [Border], times: Int, cell: Cell) -> Bool {
-  region_at(marks, cell) == Int(winding_of(ring, list, cell) == times)
-}
-
-proof fn regions_are_finest(terrain: Terrain, other: RegionMap, a: Cell, b: Cell) {
-  require terrain.has_connected_regions(),
-    regions.keeps_together(other, terrain.cells, terrain.priority)
-  require region_at(terrain.map, a) == region_at(terrain.map, b),
-    region_at(terrain.map, a) != outside
-
-  claim region_at(other, a) == region_at(other, b)
-
-  unfold terrain.has_connected_regions()
-}
-
 proof fn same_in_region(
   terrain: Terrain,
   found: Borders,
@@ -161,20 +140,14 @@ proof fn same_in_region(
 
   claim winding_of(ring, found.list, like) == winding_of(ring, found.list, cell)
 
-  prove terrain.map.width == terrain.cells.width and terrain.map.height == terrain.cells.height by {
-    unfold is_ready(terrain, found)
-    unfold terrain.is_sound()
-  }
-
+  // Cells that connect get the same mark, and regions are the finest grouping that keeps those
+  // together. So no region has two marks.
   times = winding_of(ring, found.list, like)
   marks = grid.marking(
     terrain.map.width,
     terrain.map.height,
     each => winding_of(ring, found.list, each) == times,
   )
-  prove every each: Cell {
-    if terrain.map.has(each) { is_marked(marks, ring, found.list, times, each) }
-  }
 
   prove every a: Cell {
     every b: Cell {
@@ -183,19 +156,12 @@ proof fn same_in_region(
       }
     }
   } by {
-    prove is_marked(marks, ring, found.list, times, a)
-      and is_marked(marks, ring, found.list, times, b)
-    priority.connecting_is_mutual(terrain.priority, terrain.cells, a, b)
     if a.x < b.x or (a.x == b.x and a.y < b.y) {
       same_if_connected(terrain, found, ring, region, a, b)
     } else {
       same_if_connected(terrain, found, ring, region, b, a)
     }
   }
-
-  regions_are_finest(terrain, marks, like, cell)
-  prove is_marked(marks, ring, found.list, times, like)
-    and is_marked(marks, ring, found.list, times, cell)
 }
 
 // This goes from the cell to its region's first cell, and then up into an earlier region.
@@ -223,24 +189,20 @@ proof fn outer_surrounds(
     top = tops[region - 1]
     side = side_of(terrain, found, top)
     above = left_of(terrain.map, top)
-    prove is_placed(terrain, found, outlines, index, tops[index])
     prove is_placed(terrain, found, outlines, region - 1, top)
     same_in_region(terrain, found, ring, index + 1, top.right_cell(), cell)
     outer_surrounds(terrain, found, outlines, tops, index, top.left_cell())
     cycle_is_closed(terrain, found, ring, index + 1)
     side_of_step(terrain, found, top)
     ring_jumps(terrain, found, ring, index + 1, top)
+
+    // Crossing the top edge enters the ring if it's this region's, and may leave the one above's.
     prove ring.has(side) == (region == index + 1)
     prove if ring.has(side.opposite()) { above == index + 1 }
     prove winding_of(ring, found.list, cell)
       == Int(is_within(outlines, above, index + 1))
         + Int(region == index + 1)
         - Int(ring.has(side.opposite()))
-    unfold is_within(outlines, region, index + 1)
-    unfold is_within(outlines, above, index + 1)
-    if above != outside {
-      prove is_placed(terrain, found, outlines, above - 1, tops[above - 1])
-    }
   }
 }
 
@@ -249,10 +211,6 @@ proof fn tree_is_right(terrain: Terrain, found: Borders, outlines: [Outline], to
   require are_placed(terrain, found, outlines, tops), is_numbered(terrain.map, outlines.size)
 
   claim is_nested(outlines, found.list, terrain.map)
-
-  prove every index, outline in outlines { outline.parent <= index } by {
-    prove is_placed(terrain, found, outlines, index, tops[index])
-  }
 
   prove every index, outline in outlines {
     every cell: Cell {

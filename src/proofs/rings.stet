@@ -163,7 +163,6 @@ proof fn chain_closes(terrain: Terrain, found: Borders, ring: [Side], region: In
   claim ring[0] == next_side(terrain, found, ring[ring.size - 1])
   claim is_cycle(terrain, found, ring, region)
 
-  unfold is_cycle(terrain, found, ring, region)
   if ring.find(next_side(terrain, found, ring[ring.size - 1])) is some(at) and at > 0 {
     sides_never_merge(terrain, found, ring[at - 1], ring[ring.size - 1])
     count_of_repeated(ring, at - 1, ring.size - 1)
@@ -175,11 +174,6 @@ proof fn cycle_has_next(terrain: Terrain, found: Borders, ring: [Side], region: 
   require is_ready(terrain, found), is_cycle(terrain, found, ring, region), side.is_in(found.list)
 
   claim ring.has(side) == ring.has(next_side(terrain, found, side))
-
-  unfold is_cycle(terrain, found, ring, region)
-  if ring.find(side) is some(at) {
-    prove ring[if at + 1 == ring.size { 0 } else { at + 1 }] == next_side(terrain, found, side)
-  }
 
   if ring.find(next_side(terrain, found, side)) is some(at) {
     sides_never_merge(terrain, found, ring[if at == 0 { ring.size - 1 } else { at - 1 }], side)
