@@ -51,22 +51,55 @@ indents, so leave them as they are. It refuses an open ring, a gap or an overlap
     .....
 
 Both commands hold the whole grid in memory. At 2,000 by 2,000 cells, a picture with large shapes
-takes under a second and 80 MB, and pure noise about 7 seconds and 1.4 GB.
+takes under a second and 80 MB, and pure noise about 7 seconds and 1.4 GB. Nothing caps that, and
+a few lines of outlines can describe a huge grid, so give `fill` a memory limit if you don't trust
+its input.
 
 ## What's proved, and what's tested
-Proved for every grid and priority list, of any run that doesn't panic, hang or run out of memory:
-- Filling the traced borders gives back the grid, cell for cell.
-- At a checkerboard corner, exactly one label connects, and it's the one with the higher priority.
-  Two cells share a region just when a chain of shared edges and won corners joins them.
-- Every edge between two regions is on exactly one border. That border is an unbroken line, and
-  names the region on each side.
-- A region's area is the number of its cells.
-- Whatever borders it's given, filling succeeds only if every cell is in a region, and each edge
-  between two regions is on exactly one border, which names both.
+The proofs hold for every grid, priority list and outline file, as long as memory doesn't run out.
 
-Those are about the values in memory. The rest is only tested:
-- Reading and printing the text of grids and outlines, and the check of an edited file's rings.
-- That borders break at junctions and nowhere else, that rings are closed and go around exactly
-  their region, and the tree. These are compared with a plain model, on every 3 by 3 grid of three
-  labels and on random larger ones.
-- That the commands finish without a panic, including on grids of up to four million cells.
+**Tracing**
+- Filling the traced borders gives back the grid, cell for cell.
+- At a checkerboard corner, exactly one label connects, and it's the one with the higher priority,
+  or if neither is listed, the lower code point. A border that passes that corner turns around a
+  losing cell.
+- Two cells share a region just when a chain of shared edges and won corners joins them. Regions are
+  numbered in the reading order of their first cells, and a region's area is the number of its cells.
+- Every edge between two regions is on exactly one border. That border is an unbroken line, and
+  names the region on each side. It has no junction but at its ends, and either both of those are
+  junctions or it's a loop.
+- A region's rings are closed, and have each of its borders once. Together they go once around each
+  of its cells, and around no other.
+- A region's outer ring goes around its own cells and those of the regions below it in the tree, and
+  no others. So a region's parent is the innermost one whose outer ring goes around it.
+
+**The text**
+- A traced border's corner points are on the grid, and lead back to exactly its edges. Reading the
+  words of its printed line gives back that border, with the same region on each side.
+- The regions are put in an order, each once and with a depth, in which the nearest one above that's
+  less deep is its parent.
+
+**Filling edited outlines**
+- Once a file's lines are parsed, its rings pass just when each is closed, and each border is once in
+  the rings of each region that it names.
+- Filling then succeeds just when every cell is in a region that has a label, and the borders are
+  exactly the edges between regions, each stored once and naming both.
+- The command prints nothing unless both checks pass, and what it prints is the text of that grid.
+
+**No crashes**
+- Neither command panics, on any input. That takes the system's input and output on trust.
+- Tracing, reading outlines and filling always finish.
+
+The proofs stop short of the whole text, so these are only tested:
+- Reading and printing a grid and `--priority`, and that `trace` prints the tracing of what it read.
+- Printing and parsing the `size` and `region` lines, with their indents, and joining and splitting
+  a file's lines. Random grids go through both commands and back.
+- That a border has no needless points, and that siblings print in order.
+- That filling by the borders is the same as filling by the rings. Random edits are compared with a
+  model that paints the rings.
+- The wording of errors, the places that they name, and the exit codes.
+- That the built program handles grids of up to four million cells.
+
+Regions, borders, rings and the tree are also compared with a plain model, on every 3 by 3 grid of
+three labels and on random larger ones, with whole, partial and empty priority lists. In that model,
+a region surrounds another if there's no way out past it, which checks the proof's meaning of it.
