@@ -112,6 +112,21 @@ test "fill says what's wrong with an edit, and prints no grid" with scenarios {
   })
 }
 
+test "a misplaced island is reported where it is" with scenarios {
+  with_tool(() => {
+    // The island moves from the dots to the waves, but its border still names the dots.
+    seas = run_command("trace", input: "...~~~~~~\n.b.~~~~~~\n...~~~~~~\n").stdout
+    expect run_command("fill", input: seas.replace("1,1 2,1 2,2 1,2 1,1", "4,1 5,1 5,2 4,2 4,1"))
+      == refusal(1, "cell 3,1 is in region 2, but a border beside it puts it in region 1")
+
+    // The sea has no hole for this island, so they overlap, and there's no gap.
+    on_top =
+      island("1,1 3,1 3,2 1,2 1,1").replace(" hole -20", "").replace("left 7", "left outside")
+    expect run_command("fill", input: on_top)
+      == refusal(1, "cell 0,1 is in region 7, but a border beside it puts it in the outside")
+  })
+}
+
 // No change of one byte can move a shape and leave it closed, since each point is on two lines.
 test "damaged outlines are refused, or still give the same grid" {
   for at in 0..checker_outlines.size {
