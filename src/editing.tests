@@ -50,8 +50,31 @@ fn rings_of(words: [Text], borders: Map<Int, List<Spot>>) -> List<List<Spot>>? {
   if rings.all(ring => ring.first() == ring.last()) { rings } else { none }
 }
 
-// Returns the grid, or none for an open ring, an edge that's drawn twice, a gap or an overlap.
-fn painted(lines: [List<Text>], width: Int, height: Int) -> Text? {
+// A region's rings go around a cell `count` times, which isn't 0.
+data Paint { region: Int, label: u8, count: Int }
+
+// All the paint that each cell has.
+data Canvas { rows: List<List<List<Paint>>> }
+
+fn Canvas.at(self, x: Int, y: Int) -> List<Paint> {
+  if 0 <= y < @rows.size and 0 <= x < @rows[y].size { return @rows[y][x] }
+  [Paint { region: 0, label: ' ', count: 1 }]
+}
+
+// Returns the cell's one region, which is 0 beyond the grid, or none at a gap or an overlap.
+fn Canvas.region(self, x: Int, y: Int) -> Int? {
+  if @at(x, y) is [paint] and paint.count == 1 { paint.region } else { none }
+}
+
+// Returns the grid, or none if it has a gap or an overlap.
+fn Canvas.grid(self) -> Text? {
+  if @rows.any(row => row.any(cell => cell.size != 1 or cell[0].count != 1)) { return none }
+  @rows.map(row => row.map(cell => cell[0].label).utf8_lossy() + "\n").join("")
+}
+
+// Returns none for an open ring, or an edge that's drawn twice.
+fn painted(lines: [List<Text>]) -> Canvas? {
+  (width, height) = (number(lines[0][1]), number(lines[0][2]))
   var borders = Map<Int, List<Spot>>(), edges = Set<(Spot, Spot)>()
   for line in lines.filter(line => line[0] == "border") {
     spots = spots_along(line[7..].map(word => spot(word)))
@@ -69,7 +92,7 @@ fn painted(lines: [List<Text>], width: Int, height: Int) -> Text? {
     borders[number(line[1])] = spots
   }
 
-  var rows = List.filled(height, List.filled(width, List<u8>()))
+  var rows = List.filled(height, List.filled(width, List<Paint>()))
   for line in lines.filter(line => line[0] == "region") {
     // A ring that goes down adds a coat to each cell on its west, and one that goes up takes it
     // off.
@@ -85,13 +108,14 @@ fn painted(lines: [List<Text>], width: Int, height: Int) -> Text? {
 
     for y, row in coats {
       for x, count in row {
-        if count == 1 { rows[y][x].push(line[2][1]) } else if count != 0 { return none }
+        if count != 0 {
+          rows[y][x].push(Paint { region: number(line[1]), label: line[2][1], count })
+        }
       }
     }
   }
 
-  if rows.any(row => row.any(labels => labels.size != 1)) { return none }
-  rows.map(row => row.flat_map(labels => labels).utf8_lossy() + "\n").join("")
+  Canvas { rows }
 }
 
 // Moves one straight piece of one border sideways, to any grid line.
@@ -106,7 +130,61 @@ fn move_a_piece(edit lines: List<List<Text>>, width: Int, height: Int, edit rng:
   }
 }
 
-type Outcome = unchanged | changed | open_ring | bad_shapes
+fn double_the_size(edit lines: List<List<Text>>) {
+  for edit word in lines[0][1..] { word = "{2 * number(word)}" }
+  for edit line in lines {
+    if line[0] != "border" { continue }
+    for edit word in line[7..] { word = "{2 * spot(word).0},{2 * spot(word).1}" }
+  }
+}
+
+// Draws a rectangle, either way around, as a hole in any region or in none. It keeps to odd grid
+// lines, so in a doubled picture it may cross other borders, but never runs along one.
+fn add_an_island(edit lines: List<List<Text>>, width: Int, height: Int, edit rng: random.Rng) {
+  (x, to_x) = two_odd_lines(width, edit rng)
+  (y, to_y) = two_odd_lines(height, edit rng)
+  edit host = lines[lines.size - 1 - rng.below(1 + lines.count(each => each[0] == "region"))]
+  var left = "outside"
+  if host[0] == "region" {
+    left = host[1]
+    host.append(["hole", "-999"])
+  }
+
+  points = "{x},{y} {to_x},{y} {to_x},{to_y} {x},{to_y} {x},{y}"
+  lines.push(words_of("border 999 left {left} right 999 points {points}"))
+  lines.push(words_of("region 999 'i' area 0 outer +999"))
+}
+
+fn two_odd_lines(extent: Int, edit rng: random.Rng) -> (Int, Int) {
+  var places = List.filled_by(extent / 2, at => 2 * at + 1)
+  rng.shuffle(edit places)
+  (places[0], places[1])
+}
+
+fn words_of(line: Str) -> List<Text> { line.words().map(word => "{word}") }
+
+type Outcome = unchanged | changed | bad_lines | gap | conflict
+
+// Checks that what the error says of a cell is so, and that the fault is there or next to it.
+fn check_error(error: filling.Error, canvas: Canvas?) -> Outcome {
+  match error {
+    :gap(cell) => {
+      expect canvas?.at(cell.x, cell.y).size == 0
+      :gap
+    }
+    :conflict(cell, found, named) => {
+      expect canvas?.region(cell.x, cell.y) == found and named != found
+      expect [(-1, 0), (1, 0), (0, -1), (0, 1)].any(
+        ((dx, dy)) => canvas?.region(cell.x + dx, cell.y + dy) is none
+      )
+      :conflict
+    }
+    else => {
+      expect canvas is none
+      :bad_lines
+    }
+  }
+}
 
 fn check_edits(seed: u64) -> Set<Outcome> {
   sample = model.random_sample(seed)
@@ -115,19 +193,30 @@ fn check_edits(seed: u64) -> Set<Outcome> {
   traced = tracing.trace(picture.parse(sample.text()), priority.parse(sample.priority))
   writing.write(traced, line => output.extend(line))
   text = output.utf8_lossy()
-  original =
-    text.lines().filter(line => not line.is_empty()).map(line => line.words().map(word => "{word}"))
-  expect painted(original, width, height) == sample.text()
+  original = text.lines().filter(line => not line.is_empty()).map(line => words_of(line))
+  expect painted(original)?.grid() == sample.text()
 
   var rng = random.new(seed), outcomes = Set<Outcome>()
-  for _ in 0..8 {
+  for round in 0..12 {
     var lines = copy original
-    move_a_piece(edit lines, width, height, edit rng)
-    expected = painted(lines, width, height)
-    edited = lines.map(line => line.join(" ")).join("\n")
-    cells = filling.fill(reading.read(edited)) catch e {
-      expect expected is none
-      outcomes.add(if e is filling.Error(_) { :bad_shapes } else { :open_ring })
+    if round < 8 or min(width, height) == 1 {
+      move_a_piece(edit lines, width, height, edit rng)
+    } else {
+      double_the_size(edit lines)
+      add_an_island(edit lines, 2 * width, 2 * height, edit rng)
+    }
+
+    rng.shuffle(edit lines[1..])
+    canvas = painted(lines)
+    expected = canvas?.grid()
+    shapes = reading.read(lines.map(line => line.join(" ")).join("\n")) catch _ {
+      expect canvas is none
+      outcomes.add(:bad_lines)
+      continue
+    }
+
+    cells = filling.fill(shapes) catch e {
+      outcomes.add(check_error(e, canvas))
       continue
     }
 
@@ -138,7 +227,7 @@ fn check_edits(seed: u64) -> Set<Outcome> {
   outcomes
 }
 
-test "an edit is filled as its rings say, or refused if they don't make a grid" (seed: u64) {
+test "an edit is filled as its rings say, or refused for a fault that it has" (seed: u64) {
   _ = check_edits(seed)
 }
 
