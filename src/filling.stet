@@ -1,5 +1,5 @@
 // Draws a picture from its shapes. People edit those, so nothing about them is taken on trust.
-import ./borders { Border, describes, divides, is_true_to, times_stored }
+import ./borders { Border, describes, divides, is_true_to, left_of, right_of, times_stored }
 import ./corners
 import ./grid { Cell, Coordinate, Grid }
 import ./picture { Label, Picture }
@@ -22,16 +22,19 @@ pub fn Error.message(self) -> Text {
     :same_sides(step) => "{edge_name(step)} has the same region on both sides"
     :no_border(step) => "{edge_name(step)} is between two regions, but on no border"
     :gap(cell) => "cell {cell.x},{cell.y} is in no region"
-    :conflict(cell, found, named) =>
-      "cell {cell.x},{cell.y} is in both {region_name(found)} and {region_name(named)}"
+    :conflict(cell, found, named) => "cell {cell.x},{cell.y} is in {region_name(found)}, "
+      + "but a border beside it puts it in {region_name(named)}"
     :no_label(region) => "{region_name(region)} has no label"
   }
 }
 
 fn edge_name(step: Step) -> Text { "the edge from {step.start()} to {step.end()}" }
 
-// For each edge that's on a border, the region below it or to the east of it.
-type Crossings = Map<Edge, RegionId>
+// The regions that a border names at one of its edges, as that edge is walked forward. A vertical
+// edge then has its right on the west.
+data Crossing { left: RegionId, right: RegionId }
+
+type Crossings = Map<Edge, Crossing>
 
 // Filling a picture's outlines never fails, and gives back that picture.
 pub proof fn round_trip(cells: Picture, priority: Priority) {
@@ -72,9 +75,12 @@ pub fn fill(shapes: Shapes) -> Picture {
   label_cells(map, shapes.labels)
 }
 
-// Each crossing leads to the region that `map` has there.
-spec fn leads_into(crossings: Crossings, map: RegionMap) -> Bool {
-  every edge, region in crossings { region == region_at(map, Cell { x: edge.x, y: edge.y }) }
+// Each crossing is between the regions that `map` has there.
+spec fn agrees_with(crossings: Crossings, map: RegionMap) -> Bool {
+  every edge, crossing in crossings {
+    crossing.left == left_of(map, edge.forward())
+      and crossing.right == right_of(map, edge.forward())
+  }
 }
 
 fn list_crossings(list: [Border]) -> Crossings {
@@ -83,13 +89,13 @@ fn list_crossings(list: [Border]) -> Crossings {
   }
 
   claim every map: RegionMap {
-    if describes(list, map) { succeeds and leads_into(result, map) }
+    if describes(list, map) { succeeds and agrees_with(result, map) }
   }
 
-  var crossings = Map<Edge, RegionId>()
+  var crossings = Map<Edge, Crossing>()
   for index, border in list {
     invariant every map: RegionMap {
-      if describes(list, map) { leads_into(crossings, map) }
+      if describes(list, map) { agrees_with(crossings, map) }
     }
 
     for at, step in border.steps {
@@ -100,10 +106,10 @@ fn list_crossings(list: [Border]) -> Crossings {
 
       prove if crossings.has(step.edge()) { times_stored(list, step.edge()) >= 2 }
       if crossings.has(step.edge()) { fail Error.stored_twice(step) }
-      crossings[step.edge()] = if step.heading is :east | :north {
-        border.right
+      crossings[step.edge()] = if step.heading is :east | :south {
+        Crossing { left: border.left, right: border.right }
       } else {
-        border.left
+        Crossing { left: border.right, right: border.left }
       }
     }
   }
@@ -115,7 +121,7 @@ fn list_crossings(list: [Border]) -> Crossings {
 spec fn is_mapped_by(map: RegionMap, width: Int, height: Int, crossings: Crossings) -> Bool {
   map.width == width
     and map.height == height
-    and leads_into(crossings, map)
+    and agrees_with(crossings, map)
     and (every cell: Cell {
       if map.has(cell) { region_at(map, cell) != outside }
     })
@@ -124,8 +130,8 @@ spec fn is_mapped_by(map: RegionMap, width: Int, height: Int, crossings: Crossin
     }
 }
 
-// Goes along each row, and changes region at each border. It stops at the first gap, so a mistyped
-// size doesn't use up memory.
+// Goes along each row, and changes region at each border. It stops at the first fault, since it
+// can't tell the regions of the cells after one. So a mistyped size doesn't use up memory either.
 fn scan_rows(width: Coordinate, height: Coordinate, crossings: Crossings) -> RegionMap {
   claim if succeeds { result.width == width and result.height == height }
   claim if succeeds {
@@ -152,7 +158,14 @@ fn scan_rows(width: Coordinate, height: Coordinate, crossings: Crossings) -> Reg
         }
       }
 
-      region = crossings.get(Edge { x, y, is_vertical: true }) else region
+      if crossings.get(Edge { x, y, is_vertical: true }) is some(crossing) {
+        if crossing.right != region {
+          fail Error.conflict(Cell { x: Int(x) - 1, y }, region, crossing.right)
+        }
+
+        region = crossing.left
+      }
+
       if region == outside { fail Error.gap(Cell { x, y }) }
       row.push(region)
     }

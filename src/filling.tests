@@ -33,7 +33,7 @@ test "a border that's stored twice is refused" {
 test "a border that names the wrong region is refused" {
   var shapes = shapes_of(island)
   shapes.borders[1].left = 3
-  expect fill(shapes) fails Error.conflict(Cell { x: 2, y: 1 }, 3, 1)
+  expect fill(shapes) fails Error.conflict(Cell { x: 0, y: 1 }, 1, 3)
 }
 
 test "a border inside one region is refused" {

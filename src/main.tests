@@ -100,9 +100,9 @@ test "fill says what's wrong with an edit, and prints no grid" with scenarios {
     expect run_command("fill", input: island("1,1 5,1 5,2 1,2 1,1"))
       == refusal(1, "the edge from 5,1 to 5,2 is on more than one border, or twice on one")
 
-    // This island is inside out, so it runs on to the frame.
+    // This island is inside out.
     expect run_command("fill", input: island("1,1 1,2 2,2 2,1 1,1"))
-      == refusal(1, "cell 4,1 is in both region 9 and region 7")
+      == refusal(1, "cell 0,1 is in region 7, but a border beside it puts it in region 9")
     expect run_command("fill", input: checker_outlines.replace("size 2", "size 3"))
       == refusal(1, "cell 2,0 is in no region")
 
