@@ -1,3 +1,6 @@
+import tasks
+import ./tracing
+
 // Returns whether the diagonals \ and / of a two by two picture connect.
 fn diagonals(text: Str, listed: Str) -> (Bool, Bool) {
   labels = picture.parse(text)
@@ -25,4 +28,20 @@ test "nothing connects diagonally unless the corner is a checkerboard" {
 test "a priority list has each label once" {
   expect parse("aba") fails Error.repeated('a')
   expect parse("a\t") fails Error.bad_label('\t')
+}
+
+test "a long priority list doesn't slow tracing down" {
+  var listed = ""
+  for code in 0xf0000..0xff000 {
+    listed.push_char(Char.of(u32(code)) else panic("it's a character"))
+  }
+
+  priority = parse(listed + "ba")
+  checkerboard = picture.parse(("ab".repeat(150) + "\n" + "ba".repeat(150) + "\n").repeat(150))
+
+  areas = tasks.isolated(
+    limits: tasks.Limits { cpu: :total(3s) },
+    () => tracing.trace(checkerboard, priority).areas,
+  )
+  expect areas[..2] == [1, 45_000]
 }
