@@ -1,4 +1,5 @@
 // Which cells connect, and who wins where four cells meet like a checkerboard.
+import cost
 import ./grid { Cell }
 import ./picture { Label, Picture }
 
@@ -26,6 +27,9 @@ pub fn parse(text: Str) -> Priority {
 }
 
 pub fn Priority.outranks(self, label: Label, other: Label) -> Bool {
+  // This is asked at every corner, so its work can't depend on how long the list is.
+  claim cost.steps() <= 10
+
   match (@listed.find(label), @listed.find(other)) {
     (some(place), some(other_place)) => place < other_place
     (some(_), none) => true
