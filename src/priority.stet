@@ -4,7 +4,8 @@ import ./grid { Cell }
 import ./picture { Label, Picture }
 
 // The highest label comes first. The list needn't have every label of a picture, or only those.
-pub data Priority { listed: List<Label> = [] }
+pub type Priority { listed: List<Label>, places: Map<Label, Size> }
+  claim every label: Label { @places.get(label) == @listed.find(label) }
 
 pub type Error = repeated(Label) | bad_label(Char)
 
@@ -16,21 +17,26 @@ pub fn Error.message(self) -> Text {
 }
 
 pub fn parse(text: Str) -> Priority {
-  var seen = Set<Label>()
-  for character in text.chars {
+  claim if succeeds { result.listed == text.char_list() }
+
+  listed = text.char_list()
+  var places = Map<Label, Size>()
+  for place, character in listed {
+    invariant every label: Label { places.get(label) == listed[..place].find(label) }
+
     if not picture.is_label(character) { fail Error.bad_label(character) }
-    if seen.has(character) { fail Error.repeated(character) }
-    seen.add(character)
+    if places.has(character) { fail Error.repeated(character) }
+    places[character] = place
   }
 
-  Priority { listed: text.char_list() }
+  Priority { listed, places }
 }
 
 pub fn Priority.outranks(self, label: Label, other: Label) -> Bool {
   // This is asked at every corner, so its work can't depend on how long the list is.
   claim cost.steps() <= 10
 
-  match (@listed.find(label), @listed.find(other)) {
+  match (@places.get(label), @places.get(other)) {
     (some(place), some(other_place)) => place < other_place
     (some(_), none) => true
     (none, some(_)) => false
