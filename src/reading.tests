@@ -1,3 +1,5 @@
+import tasks
+import ./filling
 import ./model
 import ./picture
 import ./priority
@@ -71,4 +73,17 @@ test "a region's rings are closed, and have each of its borders once" {
   expect problem("-3 +2", "-3") == "line 5: the ring is open: -3 ends at 1,0, but -3 starts at 1,1"
   expect problem("\nregion 2 'b' area 1 outer +1 -2", "")
     == "line 2: border 1 names region 2, but isn't in any ring of that region"
+}
+
+// The test fails if reading and filling the text take more than 16 MB.
+fn is_refused_in_little_memory(text: Str) -> Bool {
+  tasks.isolated(limits: tasks.Limits { memory: 16 << 20 }, () => {
+    _ = filling.fill(read(text)) catch _ { return true }
+    false
+  })
+}
+
+test "a border that goes back and forth on a small grid is refused in little memory" {
+  points = " 0,0 2000,0".repeat(2000)
+  expect is_refused_in_little_memory("size 2000 1\nborder 1 left outside right 1 points{points}")
 }
