@@ -1,3 +1,4 @@
+import random
 import tasks
 import ./filling
 import ./model
@@ -86,4 +87,26 @@ fn is_refused_in_little_memory(text: Str) -> Bool {
 test "a border that goes back and forth on a small grid is refused in little memory" {
   points = " 0,0 2000,0".repeat(2000)
   expect is_refused_in_little_memory("size 2000 1\nborder 1 left outside right 1 points{points}")
+}
+
+// Each file has 4,096 lines between random points, in anything from one border to 4,096.
+test "memory is bounded by the grid and the file, however the borders wander" (seed: u64) {
+  var rng = random.new(seed)
+  (width, height) = [(10_000, 1), (1, 10_000), (3000, 3)][rng.below(3)]
+  border_count = 1 << rng.below(13)
+  var text = "size {width} {height}", x = 0, y = 0
+  for number in 1..=border_count {
+    text.add("\nborder {number} left outside right 1 points {x},{y}")
+    for _ in 0..4096 / border_count {
+      if rng.below(2) == 0 {
+        x = (x + 1 + rng.below(width)) % (width + 1)
+      } else {
+        y = (y + 1 + rng.below(height)) % (height + 1)
+      }
+
+      text.add(" {x},{y}")
+    }
+  }
+
+  expect is_refused_in_little_memory(text)
 }
