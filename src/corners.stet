@@ -1,9 +1,17 @@
 // A path is kept as steps, but a user sees and edits just its corners. This turns each into the
 // other.
 import ./grid { Coordinate }
-import ./steps { Heading, Point, Step }
+import ./steps { Edge, Heading, Point, Step }
 
-pub data Slanted { from: Point, to: Point }
+pub type Error = slanted(from: Point, to: Point) | repeated(Step)
+
+pub fn Error.message(self) -> Text {
+  match self {
+    :slanted(from, to) => "the line from {from} to {to} is slanted"
+    :repeated(step) =>
+      "the edge from {step.start()} to {step.end()} is on more than one border, or twice on one"
+  }
+}
 
 pub spec fn is_unbroken(path: [Step]) -> Bool {
   path.size > 0 and every at in 1..path.size { path[at].start() == path[at - 1].end() }
@@ -73,21 +81,38 @@ pub fn of_path(path: [Step]) -> List<Point> {
   points
 }
 
-// Returns the steps that lead from each point to the next.
-pub fn to_path(points: [Point]) -> List<Step> {
+pub spec fn times_along(path: [Step], edge: Edge) -> Int { path.count(step => step.edge() == edge) }
+
+// The path has no edge twice, and none that's been drawn.
+pub spec fn is_new(path: [Step], drawn: Set<Edge>) -> Bool {
+  every edge: Edge { Int(drawn.has(edge)) + times_along(path, edge) <= 1 }
+}
+
+// Returns the steps that lead from each point to the next, and adds their edges to `drawn`. It
+// stops at the first line that repeats an edge, or a few points could make far more steps than a
+// grid has.
+pub fn to_path(points: [Point], edit drawn: Set<Edge>) -> List<Step> {
   proved require every point in points {
     fits(point, Coordinate.max_value(), Coordinate.max_value())
   }
 
   claim never panics
   claim terminates
-  claim succeeds == has_no_slant(points)
+  claim if succeeds { has_no_slant(points) }
+  claim if succeeds {
+    every edge: Edge {
+      Int(drawn.has(edge)) == Int((old drawn).has(edge)) + times_along(result, edge)
+    }
+  }
+
   claim if succeeds {
     joins(result, points) and (result.is_empty() or is_unbroken(result))
   }
 
   claim every other: List<Step> {
-    if succeeds and joins(other, points) { result == other }
+    if joins(other, points) and has_no_slant(points) and is_new(other, old drawn) {
+      succeeds and result == other
+    }
   }
 
   var path = List<Step>()
@@ -96,11 +121,56 @@ pub fn to_path(points: [Point]) -> List<Step> {
     invariant joins(path, points[..at]) and has_no_slant(points[..at])
     invariant path.is_empty()
       or (at > 0 and is_unbroken(path) and path[path.size - 1].end() == points[at - 1])
+    invariant every edge: Edge {
+      Int(drawn.has(edge)) == Int((old drawn).has(edge)) + times_along(path, edge)
+    }
 
-    if at > 0 { add_line(edit path, points[at - 1], to) }
+    if at == 0 { continue }
+    turn = path.size
+    add_line(edit path, points[at - 1], to)
+    prove every other: List<Step> {
+      if joins(other, points) { path.is_prefix_of(other) }
+    } by {
+      starts_the_same(path, other, points, at + 1)
+    }
+
+    draw(path[turn..], edit drawn)
   }
 
   path
+}
+
+fn draw(line: [Step], edit drawn: Set<Edge>) {
+  claim succeeds == is_new(line, old drawn)
+  claim if succeeds {
+    every edge: Edge {
+      Int(drawn.has(edge)) == Int((old drawn).has(edge)) + times_along(line, edge)
+    }
+  }
+
+  for at, step in line {
+    invariant every edge: Edge {
+      Int(drawn.has(edge)) == Int((old drawn).has(edge)) + times_along(line[..at], edge)
+    }
+
+    prove times_along(line[..at], step.edge()) < times_along(line, step.edge())
+    if not drawn.add(step.edge()) { fail Error.repeated(step) }
+  }
+}
+
+// The path through the first few points is the start of the path through them all.
+proof fn starts_the_same(start: [Step], whole: [Step], points: [Point], count: Int) {
+  require 0 <= count <= points.size, joins(start, points[..count]), joins(whole, points)
+  decreases points.size
+
+  claim start.is_prefix_of(whole) and if count == points.size { start == whole }
+
+  if points.size > 1 {
+    last = points.size - 1
+    length = distance(points[last - 1], points[last])
+    kept = if count == points.size { start.size - length } else { start.size }
+    starts_the_same(start[..kept], whole[..whole.size - length], points[..last], min(count, last))
+  }
 }
 
 fn add_line(edit path: List<Step>, from: Point, to: Point) {
@@ -112,7 +182,7 @@ fn add_line(edit path: List<Step>, from: Point, to: Point) {
   claim (old path).is_prefix_of(path)
   claim if succeeds { runs_straight(path[old path.size..], from, to) }
 
-  heading = heading_between(from, to) else fail Slanted { from, to }
+  heading = heading_between(from, to) else fail Error.slanted(from, to)
   var reached = from
   while reached != to {
     invariant distance(from, reached) + distance(reached, to) == distance(from, to)
@@ -136,13 +206,16 @@ fn heading_between(from: Point, to: Point) -> Heading? {
   none
 }
 
-// The corners of a path on a grid are on that grid, and lead back to the very same steps.
-pub proof fn round_trip(path: List<Step>, width: Coordinate, height: Coordinate) {
-  require is_unbroken(path)
-  require every step in path {
+// The corners of a path on a grid lead back to the very same steps. This is a function only
+// because a lemma can't edit `drawn`.
+pub fn round_trip(path: List<Step>, width: Coordinate, height: Coordinate) -> Bool {
+  proved require is_unbroken(path), every edge: Edge { times_along(path, edge) <= 1 }
+  proved require every step in path {
     fits(step.start(), width, height) and fits(step.end(), width, height)
   }
 
-  claim every point in of_path(path) { fits(point, width, height) }
-  claim to_path(of_path(path)) == path
+  claim succeeds and result
+
+  var drawn = Set<Edge>()
+  to_path(of_path(path), edit drawn) == path
 }

@@ -18,7 +18,7 @@ pub type Error =
 
 pub fn Error.message(self) -> Text {
   match self {
-    :stored_twice(step) => "{edge_name(step)} is on more than one border, or twice on one"
+    :stored_twice(step) => corners.Error.repeated(step).message()
     :same_sides(step) => "{edge_name(step)} has the same region on both sides"
     :no_border(step) => "{edge_name(step)} is between two regions, but on no border"
     :gap(cell) => "cell {cell.x},{cell.y} is in no region"
@@ -48,7 +48,17 @@ pub proof fn corners_round_trip(cells: Picture, priority: Priority, index: Size)
     if traced.shapes.borders.get(index) is some(border) {
       (every point in corners.of_path(border.steps) {
         corners.fits(point, cells.width, cells.height)
-      }) and corners.to_path(corners.of_path(border.steps)) == border.steps
+      }) and corners.round_trip(border.steps, cells.width, cells.height)
+    }
+  }
+}
+
+// No traced border repeats an edge, of its own or of an earlier one, which the reader would refuse.
+pub proof fn edges_are_new(cells: Picture, priority: Priority, index: Size, edge: Edge) {
+  claim if tracing.trace(cells, priority) returns traced {
+    if traced.shapes.borders.get(index) is some(border) {
+      times_stored(traced.shapes.borders[..index], edge) + corners.times_along(border.steps, edge)
+        <= 1
     }
   }
 }

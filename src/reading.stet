@@ -1,14 +1,14 @@
 // Reads the text that `writing` makes, which someone may have edited since. Borders and regions can
 // then have any numbers and come in any order. Areas and indents follow from the shapes, so they're
 // ignored, and an edit needn't keep them up to date.
-import ./borders { Border }
+import ./borders { Border, times_stored }
 import ./corners
 import ./grid { Coordinate }
 import ./picture { Label }
 import ./regions { RegionId, outside, region_name }
 import ./rings { Side, SideSet, is_ring_of }
 import ./spelling
-import ./steps { Point }
+import ./steps { Edge, Point }
 import ./tracing { Shapes }
 import ./words { Error, Words }
 
@@ -77,12 +77,14 @@ fn parse(text: Str) -> Document {
   claim never panics
   claim terminates
 
-  var started: Document? = none
+  var started: Document? = none, drawn = Set<Edge>()
   for index, line in text.lines() {
+    invariant if started is some(so_far) { so_far.has_drawn(drawn) } else { drawn.is_empty() }
+
     var words = Words(index + 1, line)
     if words.is_empty() { continue }
     if edit started is some(document) {
-      document.read_entry(edit words)
+      document.read_entry(edit words, edit drawn)
     } else {
       started = Document { shapes: read_size(edit words) }
     }
@@ -100,8 +102,16 @@ fn read_size(edit words: Words) -> Shapes {
   Shapes { width, height, borders: [], labels: Map<RegionId, Label>() }
 }
 
-fn Document.read_entry(edit self, edit words: Words) {
-  // A border's line, as it's written, adds that very border.
+// The borders so far have each edge in `drawn` once, and no other.
+spec fn Document.has_drawn(self, drawn: Set<Edge>) -> Bool {
+  every edge: Edge { times_stored(@shapes.borders, edge) == Int(drawn.has(edge)) }
+}
+
+fn Document.read_entry(edit self, edit words: Words, edit drawn: Set<Edge>) {
+  proved require @has_drawn(drawn)
+  claim if succeeds { @has_drawn(drawn) }
+
+  // A border's line, as it's written, adds that very border, unless it repeats an edge.
   spec line = old words.remaining()
   claim every number: Number {
     every border: Border {
@@ -111,7 +121,8 @@ fn Document.read_entry(edit self, edit words: Words) {
             and line[1] == signed_decimal(number)
             and not (old @border_places).has(number)
             and spelling.spells(line[2..], border, points)
-            and are_on_grid(points, old @shapes) {
+            and are_on_grid(points, old @shapes)
+            and corners.is_new(border.steps, old drawn) {
           succeeds and words.is_empty() and @shapes.borders == old @shapes.borders + [border]
         }
       }
@@ -119,7 +130,7 @@ fn Document.read_entry(edit self, edit words: Words) {
   }
 
   if words.skip_if("border") {
-    @read_border(edit words)
+    @read_border(edit words, edit drawn)
   } else if words.skip_if("region") {
     @read_region(edit words)
   } else {
@@ -131,7 +142,10 @@ spec fn are_on_grid(points: [Point], shapes: Shapes) -> Bool {
   every point in points { corners.fits(point, shapes.width, shapes.height) }
 }
 
-fn Document.read_border(edit self, edit words: Words) {
+fn Document.read_border(edit self, edit words: Words, edit drawn: Set<Edge>) {
+  proved require @has_drawn(drawn)
+  claim if succeeds { @has_drawn(drawn) }
+
   spec line = old words.remaining()
   claim every number: Number {
     every border: Border {
@@ -140,7 +154,8 @@ fn Document.read_border(edit self, edit words: Words) {
             and line[0] == signed_decimal(number)
             and not (old @border_places).has(number)
             and spelling.spells(line[1..], border, points)
-            and are_on_grid(points, old @shapes) {
+            and are_on_grid(points, old @shapes)
+            and corners.is_new(border.steps, old drawn) {
           succeeds and words.is_empty() and @shapes.borders == old @shapes.borders + [border]
         }
       }
@@ -158,10 +173,7 @@ fn Document.read_border(edit self, edit words: Words) {
 
   prove line.size >= 6 and words.remaining() == line[6..]
   points = @read_points(edit words)
-  path = corners.to_path(points) catch slant {
-    fail words.error("the line from {slant.from} to {slant.to} is slanted")
-  }
-
+  path = corners.to_path(points, edit drawn) catch e { fail words.error(e.message()) }
   if path.is_empty() {
     fail words.error("border {number} needs two different points")
   }

@@ -67,6 +67,12 @@ test "a border follows the grid's lines" {
   expect problem("1,0 1,1", each("1,0", "1,0 1,0")) == "line 3: border 2 needs two different points"
 }
 
+test "an edge is drawn once, whichever way it goes" {
+  twice = "is on more than one border, or twice on one"
+  expect problem("1,0 1,1", "1,0 1,1 1,0") == "line 3: the edge from 1,1 to 1,0 {twice}"
+  expect problem("1,0 0,0 0,1 1,1", "1,0 1,1") == "line 4: the edge from 1,0 to 1,1 {twice}"
+}
+
 test "a region's rings are closed, and have each of its borders once" {
   expect problem("-3 +2", "-3 +7") == "line 5: there's no border 7"
   expect problem("-3 +2", "+3 +2") == "line 5: +3 has the outside on its right"
