@@ -114,11 +114,15 @@ pub spec fn breaks_at_junctions(path: [Step], cells: Picture) -> Bool {
     and (start == end or (is_junction(cells, start) and is_junction(cells, end)))
 }
 
-// Where two cells connect diagonally, the path turns away, and never cuts between them.
+// Where two cells connect diagonally, the path turns away, and never cuts between them. That goes
+// for the corner where a loop closes, too.
 pub spec fn spares_winners(path: [Step], cells: Picture, priority: Priority) -> Bool {
-  every at in 1..path.size {
+  last = path.last() else return true
+  (every at in 1..path.size {
     turns_around_losers(path[at - 1], path[at].heading, cells, priority)
-  }
+  })
+    and (last.end() != path[0].start()
+      or turns_around_losers(last, path[0].heading, cells, priority))
 }
 
 spec fn turns_around_losers(step: Step, next: Heading, cells: Picture, priority: Priority) -> Bool {
@@ -224,7 +228,7 @@ pub fn find(terrain: Terrain) -> Borders {
   prove every border in borders.list {
     spares_winners(border.steps, terrain.cells, terrain.priority)
   } by {
-    stretch_spares_winners(terrain, border.steps)
+    border_spares_winners(terrain, border.steps)
   }
 
   borders

@@ -28,6 +28,12 @@ test "at a checkerboard, each border turns around a losing cell" {
     .has_all(Set.of<Text>(["2|1 1,0 1,1 0,1", "3|2 2,1 1,1 1,2"]))
 }
 
+test "a loop closes at a checkerboard only around a losing cell" {
+  pair = "....\n.#..\n..#.\n...."
+  expect described(pair, "#")[1..] == ["1|2 1,1 2,1 2,2 3,2 3,3 2,3 2,2 1,2 1,1"]
+  expect described(pair, ".")[1..] == ["1|2 1,1 2,1 2,2 1,2 1,1", "1|3 2,2 3,2 3,3 2,3 2,2"]
+}
+
 fn Border.fences(self) -> List<Fence> {
   @steps.map(step => {
     start = (step.start().x, step.start().y)

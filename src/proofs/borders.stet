@@ -161,7 +161,17 @@ pub proof fn walks_turn_at_checkerboards(terrain: Terrain, step: Step) {
   cases step.heading
 }
 
-proof fn stretch_spares_winners(terrain: Terrain, path: [Step]) {
-  require terrain.is_sound(), terrain.is_stretch(path)
+proof fn border_spares_winners(terrain: Terrain, path: [Step]) {
+  require terrain.is_sound(), terrain.is_whole(path)
   claim spares_winners(path, terrain.cells, terrain.priority)
+
+  junctions_have_no_winner(path[path.size - 1], path[0].heading, terrain.cells, terrain.priority)
+}
+
+proof fn junctions_have_no_winner(step: Step, next: Heading, cells: Picture, priority: Priority) {
+  claim if is_junction(cells, step.end()) { turns_around_losers(step, next, cells, priority) }
+
+  unfold is_junction(cells, step.end())
+  unfold turns_around_losers(step, next, cells, priority)
+  cases step.heading
 }
