@@ -32,6 +32,14 @@ fn read_input(file: cli.FileOrDash?) -> Text {
 }
 
 fn print_outlines(file: cli.FileOrDash?, options: TraceOptions) {
+  // What's written is the tracing of the grid that was read, by the priority list that was given.
+  claim if succeeds { print_tracing returned _ }
+  claim before print_tracing(written) {
+    any read_input(_) returned text {
+      written == tracing.trace(picture.parse(text), priority.parse(options.priority))
+    }
+  }
+
   order = priority.parse(options.priority) catch e {
     fail Failure.invalid_option("--priority: {e.message()}")
   }
@@ -39,6 +47,12 @@ fn print_outlines(file: cli.FileOrDash?, options: TraceOptions) {
   input = read_input(file)
   cells = picture.parse(input) catch e { fail Failure.invalid_input(e.message()) }
   traced = tracing.trace(cells, order)
+  print_tracing(traced)
+}
+
+fn print_tracing(traced: tracing.Tracing) {
+  proved require traced.is_printable()
+
   io.with_stdout(add => writing.write(traced, add)) catch e { fail lost_output(e) }
 }
 
