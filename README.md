@@ -9,11 +9,13 @@ Build it with `stet build -o outline`.
     outline fill [FILE]                         print the grid that some outlines describe
 
 Both read standard input if FILE is missing or `-`. The exit code is 1 for invalid input, 2 for a
-wrong option or a file that can't be read, and 3 if the output couldn't be written.
+wrong option or a file that can't be read, and 3 if the output couldn't be written. A closed pipe,
+as with `| head`, ends it quietly with 141.
 
 ## Tracing
 A grid has a line for each row and a character for each cell. Where four cells meet like a
-checkerboard, the label that comes first in `--priority` connects diagonally.
+checkerboard, the label that comes first in `--priority` connects diagonally. The list has no
+separators, since a comma can be a label. If it starts with a dash, write it as `--priority=-#`.
 
     $ printf '.....\n..#..\n.#.#.\n..#..\n.....\n' > diamond.txt
     $ ./outline trace diamond.txt --priority '#.'
@@ -51,7 +53,7 @@ indents, so leave them as they are. It refuses an open ring, a gap or an overlap
     .....
 
 Both commands hold the whole grid in memory. At 2,000 by 2,000 cells, a picture with large shapes
-takes under a second and 80 MB, and pure noise about 7 seconds and 1.4 GB. Nothing caps that, and
+takes under a second and 80 MB, and pure noise about 10 seconds and 1.6 GB. Nothing caps that, and
 a few lines of outlines can describe a huge grid, so give `fill` a memory limit if you don't trust
 its input.
 
@@ -61,8 +63,9 @@ The proofs hold for every grid, priority list and outline file, as long as memor
 **Tracing**
 - Filling the traced borders gives back the grid, cell for cell.
 - At a checkerboard corner, exactly one label connects, and it's the one with the higher priority,
-  or if neither is listed, the lower code point. A border that passes that corner turns around a
-  losing cell.
+  or if neither is listed, the lower code point. A border that passes that corner, or closes its
+  loop there, turns around a losing cell. The list is the one that was typed, and its length doesn't
+  add to the work at a corner.
 - Two cells share a region just when a chain of shared edges and won corners joins them. Regions are
   numbered in the reading order of their first cells, and a region's area is the number of its cells.
 - Every edge between two regions is on exactly one border. That border is an unbroken line, and
@@ -74,14 +77,15 @@ The proofs hold for every grid, priority list and outline file, as long as memor
   no others. So a region's parent is the innermost one whose outer ring goes around it.
 
 **The text**
+- What `trace` goes on to print is the tracing of the grid and the priority list that it parsed.
 - A traced border's corner points are on the grid, and lead back to exactly its edges. Reading the
   words of its printed line gives back that border, with the same region on each side.
 - The regions are put in an order, each once and with a depth, in which the nearest one above that's
   less deep is its parent.
 
 **Filling edited outlines**
-- Once a file's lines are parsed, its rings pass just when each is closed, and each border is once in
-  the rings of each region that it names.
+- Once a file's lines are parsed, which refuses an edge that's drawn twice, its rings pass just when
+  each is closed, and each border is once in the rings of each region that it names.
 - Filling then succeeds just when every cell is in a region that has a label, and the borders are
   exactly the edges between regions, each stored once and naming both.
 - The command prints nothing unless both checks pass, and what it prints is the text of that grid.
@@ -91,13 +95,17 @@ The proofs hold for every grid, priority list and outline file, as long as memor
 - Tracing, reading outlines and filling always finish.
 
 The proofs stop short of the whole text, so these are only tested:
-- Reading and printing a grid and `--priority`, and that `trace` prints the tracing of what it read.
+- Reading and printing a grid, and which priority lists are refused.
 - Printing and parsing the `size` and `region` lines, with their indents, and joining and splitting
   a file's lines. Random grids go through both commands and back.
 - That a border has no needless points, and that siblings print in order.
+- Where a region's borders are divided into rings: that each hole has a ring of its own, and that a
+  region that only touches itself at a junction has no hole there.
 - That filling by the borders is the same as filling by the rings. Random edits are compared with a
   model that paints the rings.
-- The wording of errors, the places that they name, and the exit codes.
+- The wording of errors, the places that they name, and the exit codes. The same model checks the
+  cell that's named for a gap or an overlap.
+- That borders which repeat edges can't make `fill` use more memory than the grid and the file need.
 - That the built program handles grids of up to four million cells.
 
 Regions, borders, rings and the tree are also compared with a plain model, on every 3 by 3 grid of
