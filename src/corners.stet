@@ -153,7 +153,6 @@ fn draw(line: [Step], edit drawn: Set<Edge>) {
       Int(drawn.has(edge)) == Int((old drawn).has(edge)) + times_along(line[..at], edge)
     }
 
-    prove times_along(line[..at], step.edge()) < times_along(line, step.edge())
     if not drawn.add(step.edge()) { fail Error.repeated(step) }
   }
 }

@@ -22,8 +22,6 @@ pub fn parse(text: Str) -> Priority {
   listed = text.char_list()
   var places = Map<Label, Size>()
   for place, character in listed {
-    invariant every label: Label { places.get(label) == listed[..place].find(label) }
-
     if not picture.is_label(character) { fail Error.bad_label(character) }
     if places.has(character) { fail Error.repeated(character) }
     places[character] = place

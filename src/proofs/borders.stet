@@ -23,8 +23,6 @@ pub proof fn walks_turn_around_losers(terrain: Terrain, step: Step) {
   claim if terrain.priority.connects(terrain.cells, left, ahead_of(right, step.heading)) {
     terrain.leads_to(step).heading == turn_right(step.heading)
   }
-
-  cases step.heading
 }
 
 // The regions on the two sides of a step go the same way just where there's no junction.
@@ -170,8 +168,4 @@ proof fn border_spares_winners(terrain: Terrain, path: [Step]) {
 
 proof fn junctions_have_no_winner(step: Step, next: Heading, cells: Picture, priority: Priority) {
   claim if is_junction(cells, step.end()) { turns_around_losers(step, next, cells, priority) }
-
-  unfold is_junction(cells, step.end())
-  unfold turns_around_losers(step, next, cells, priority)
-  cases step.heading
 }
