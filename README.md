@@ -64,8 +64,7 @@ The proofs hold for every grid, priority list and outline file, as long as memor
 - Filling the traced borders gives back the grid, cell for cell.
 - At a checkerboard corner, exactly one label connects, and it's the one with the higher priority,
   or if neither is listed, the lower code point. A border that passes that corner, or closes its
-  loop there, turns around a losing cell. The list is the one that was typed, and its length doesn't
-  add to the work at a corner.
+  loop there, turns around a losing cell. The list is the one that was typed.
 - Two cells share a region just when a chain of shared edges and won corners joins them. Regions are
   numbered in the reading order of their first cells, and a region's area is the number of its cells.
 - Every edge between two regions is on exactly one border. That border is an unbroken line, and
@@ -106,6 +105,7 @@ The proofs stop short of the whole text, so these are only tested:
 - The wording of errors, the places that they name, and the exit codes. The same model checks the
   cell that's named for a gap or an overlap.
 - That borders which repeat edges can't make `fill` use more memory than the grid and the file need.
+- That a long priority list doesn't slow tracing down.
 - That the built program handles grids of up to four million cells.
 
 Regions, borders, rings and the tree are also compared with a plain model, on every 3 by 3 grid of

@@ -36,12 +36,13 @@ test "a long priority list doesn't slow tracing down" {
     listed.push_char(Char.of(u32(code)) else panic("it's a character"))
   }
 
-  priority = parse(listed + "ba")
+  (before, after) = each(("", "ba"), ("ba", ""), ("b", "a"), ("", "b"), ("", ""))
+  priority = parse(before + listed + after)
   checkerboard = picture.parse(("ab".repeat(150) + "\n" + "ba".repeat(150) + "\n").repeat(150))
 
   areas = tasks.isolated(
     limits: tasks.Limits { cpu: :total(3s) },
     () => tracing.trace(checkerboard, priority).areas,
   )
-  expect areas[..2] == [1, 45_000]
+  expect (areas[0], areas[1]) == if before + after == "" { (45_000, 1) } else { (1, 45_000) }
 }
