@@ -180,7 +180,7 @@ pub fn Terrain.next_around(self, step: Step) -> Step {
 }
 
 // Returns the next step of the same border, or none at a junction. A border goes on for as long as
-// the regions on both sides go the same way, so it passes through a checkerboard corner.
+// the regions on both sides go the same way, so it passes a corner where two cells connect.
 fn Terrain.next_along(self, step: Step) -> Step? {
   proved require @is_sound(), divides(@map, step)
   claim never panics

@@ -17,7 +17,7 @@ type Command =
   | fill(file: cli.FileOrDash?)                 // print the grid that some outlines describe
 
 data TraceOptions {
-  priority: Text = "",  // who connects at a checkerboard corner, highest first
+  priority: Text = "",  // which labels connect diagonally, highest first
 }
 
 Options is cli.Cli { command as "COMMAND" }

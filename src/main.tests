@@ -45,6 +45,135 @@ test "--priority decides who connects" with scenarios {
   })
 }
 
+fn expect_output(command: Str, input: Str, stdout: Str) {
+  with_tool(() => expect run_command(command, input: input) == CommandResult { stdout })
+}
+
+test "a thin outline between two colors is one region, around its inside" with scenarios {
+  expect_output(
+    "trace --priority '#'",
+    ".....\n..#..\n.#o#.\n..#..\n.....\n",
+    """
+      size 5 5
+
+      border 1 left outside right 1 points 0,0 5,0 5,5 0,5 0,0
+      border 2 left 1 right 2 points 2,1 3,1 3,2 4,2 4,3 3,3 3,4 2,4 2,3 1,3 1,2 2,2 2,1
+      border 3 left 2 right 3 points 2,2 3,2 3,3 2,3 2,2
+
+      region 1 '.' area 20 outer +1 hole -2
+        region 2 '#' area 4 outer +2 hole -3
+          region 3 'o' area 1 outer +3
+
+      """,
+  )
+}
+
+test "a corner is a junction if one other label outranks the pair" with scenarios {
+  expect_output(
+    "trace --priority bac",
+    "ab\nca\n",
+    """
+      size 2 2
+
+      border 1 left outside right 2 points 1,0 2,0 2,1
+      border 2 left 2 right 1 points 1,0 1,1
+      border 3 left 1 right outside points 1,0 0,0 0,1
+      border 4 left 1 right 3 points 0,1 1,1
+      border 5 left 3 right outside points 0,1 0,2 1,2
+      border 6 left 2 right 4 points 1,1 2,1
+      border 7 left 4 right 3 points 1,1 1,2
+      border 8 left outside right 4 points 2,1 2,2 1,2
+
+      region 1 'a' area 1 outer -3 +2 -4
+      region 2 'b' area 1 outer +1 -6 -2
+      region 3 'c' area 1 outer +4 +7 -5
+      region 4 'a' area 1 outer +6 +8 -7
+
+      """,
+  )
+}
+
+test "a pair wins a corner of three labels with no priority list" with scenarios {
+  expect_output(
+    "trace",
+    "ba\nac\n",
+    """
+      size 2 2
+
+      border 1 left outside right 2 points 1,0 2,0 2,1
+      border 2 left 2 right 1 points 1,0 1,1 0,1
+      border 3 left 1 right outside points 1,0 0,0 0,1
+      border 4 left 2 right outside points 0,1 0,2 1,2
+      border 5 left outside right 3 points 2,1 2,2 1,2
+      border 6 left 3 right 2 points 2,1 1,1 1,2
+
+      region 1 'b' area 1 outer -3 +2
+      region 2 'a' area 2 outer +1 +6 -4 -2
+      region 3 'c' area 1 outer -6 +5
+
+      """,
+  )
+}
+
+test "unlike holes that touch at a won corner each have a ring" with scenarios {
+  expect_output(
+    "trace --priority '#'",
+    "####\n#a##\n##b#\n####\n",
+    """
+      size 4 4
+
+      border 1 left outside right 1 points 0,0 4,0 4,4 0,4 0,0
+      border 2 left 1 right 2 points 1,1 2,1 2,2 1,2 1,1
+      border 3 left 1 right 3 points 2,2 3,2 3,3 2,3 2,2
+
+      region 1 '#' area 14 outer +1 hole -2 hole -3
+        region 2 'a' area 1 outer +2
+        region 3 'b' area 1 outer +3
+
+      """,
+  )
+}
+
+test "an outline breaks only where a higher label touches it" with scenarios {
+  expect_output(
+    "trace --priority 'x#'",
+    "..#..\n.#o#.\n#oox#\n.#o#.\n..#..\n",
+    """
+      size 5 5
+
+      border 1 left outside right 2 points 2,0 3,0
+      border 2 left 2 right 1 points 2,0 2,1 1,1 1,2 0,2
+      border 3 left 1 right outside points 2,0 0,0 0,2
+      border 4 left outside right 3 points 3,0 5,0 5,2
+      border 5 left 3 right 2 points 3,0 3,1 4,1 4,2
+      border 6 left 2 right outside points 0,2 0,3
+      border 7 left 2 right 5 points 3,2 4,2
+      border 8 left 5 right 4 points 3,2 3,3
+      border 9 left 4 right 2 points 3,2 3,1 2,1 2,2 1,2 1,3 2,3 2,4 3,4 3,3
+      border 10 left 3 right 6 points 4,2 5,2
+      border 11 left 6 right 5 points 4,2 4,3
+      border 12 left outside right 6 points 5,2 5,3
+      border 13 left 2 right 7 points 0,3 1,3 1,4 2,4 2,5
+      border 14 left 7 right outside points 0,3 0,5 2,5
+      border 15 left 5 right 2 points 3,3 4,3
+      border 16 left 6 right 8 points 4,3 5,3
+      border 17 left 8 right 2 points 4,3 4,4 3,4 3,5
+      border 18 left outside right 8 points 5,3 5,5 3,5
+      border 19 left 2 right outside points 2,5 3,5
+
+      region 1 '.' area 3 outer -3 +2
+      region 2 '#' area 7 outer +1 +5 -7 +9 +15 +17 -19 -13 -6 -2
+      region 3 '.' area 3 outer +4 -10 -5
+      region 4 'o' area 4 outer -9 +8
+      region 5 'x' area 1 outer +7 +11 -15 -8
+      region 6 '#' area 1 outer +10 +12 -16 -11
+      region 7 '.' area 3 outer +13 -14
+      region 8 '.' area 3 outer +16 +18 -17
+
+      """,
+  )
+}
+
 test "trace says what's wrong with its input" with scenarios {
   with_tool(() => {
     expect run_command("trace") == refusal(1, "line 1 has no cells")
@@ -71,6 +200,31 @@ test "fill gives back what trace was given" (seed: u64) with scenarios {
 test "labels that look like the format's own marks come back too" with scenarios {
   text = each(" \n", "' \n '\n", "+-,\\\n\"1🟥\u{a0}\n")
   with_tool(() => expect refilled(text, "") == CommandResult { stdout: text })
+}
+
+test "outlines that were saved when only checkerboards connected fill the same" with scenarios {
+  saved = """
+    size 5 5
+
+    border 1 left 2 right 4 points 2,2 3,2
+    border 2 left 4 right 3 points 2,2 2,3
+    border 3 left 3 right 1 points 2,2 1,2 1,3 2,3
+    border 4 left 1 right 2 points 2,2 2,1 3,1 3,2
+    border 5 left 1 right 5 points 3,2 4,2 4,3 3,3
+    border 6 left 5 right 4 points 3,2 3,3
+    border 7 left 4 right 6 points 2,3 3,3
+    border 8 left 6 right 1 points 2,3 2,4 3,4 3,3
+    border 9 left outside right 1 points 0,0 5,0 5,5 0,5 0,0
+
+    region 1 '.' area 20 outer +9 hole +3 +8 -5 -4
+      region 2 '#' area 1 outer +4 -1
+      region 3 '#' area 1 outer -3 +2
+      region 4 'o' area 1 outer +1 +6 -7 -2
+      region 5 '#' area 1 outer +5 -6
+      region 6 '#' area 1 outer +7 -8
+
+    """
+  expect_output("fill", saved, ".....\n..#..\n.#o#.\n..#..\n.....\n")
 }
 
 // The outlines of an island b in a sea of dots, five cells by three.

@@ -56,6 +56,14 @@ pub fn random_sample(seed: u64) -> Sample {
   sample(width, cells, labels.map(label => "{label}").join(""))
 }
 
+// Returns whether `label` comes before both rivals, with the listed labels first and the rest in
+// order of their codes.
+fn Sample.beats_both(self, label: u8, rival: u8, other_rival: u8) -> Bool {
+  present = [label, rival, other_rival]
+  best = @priority.bytes.first_where(listed => present.has(listed)) else present.min()
+  best == label and label != rival and label != other_rival
+}
+
 // Returns the pairs of cells that connect, with cells numbered in reading order.
 fn Sample.links(self) -> List<(Int, Int)> {
   width = @width()
@@ -67,11 +75,10 @@ fn Sample.links(self) -> List<(Int, Int)> {
     has_below = below < cells.size
     if has_right and cells[at] == cells[right] { links.push((at, right)) }
     if has_below and cells[at] == cells[below] { links.push((at, below)) }
-    if has_right and has_below and cells[at] == cells[across] and cells[right] == cells[below] {
-      first_listed =
-        @priority.bytes.first_where(label => label == cells[at] or label == cells[right])
-      winner = first_listed else min(cells[at], cells[right])
-      links.push(if winner == cells[at] { (at, across) } else { (right, below) })
+    if has_right and has_below {
+      (a, b, c, d) = (cells[at], cells[right], cells[below], cells[across])
+      if a == d and @beats_both(a, b, c) { links.push((at, across)) }
+      if b == c and @beats_both(b, a, d) { links.push((right, below)) }
     }
   }
 
@@ -122,11 +129,17 @@ pub fn Sample.fences(self) -> List<Fence> {
   fences.filter(fence => fence.left != fence.right)
 }
 
-// A junction is a point where three or more labels meet, counting the outside as one.
+// A junction is a point where three or more labels meet, counting the outside as one, and no two
+// cells connect diagonally.
 pub fn Sample.is_junction(self, x: Int, y: Int) -> Bool {
   var labels = Set<u8?>()
   for (column, row) in [(x - 1, y - 1), (x, y - 1), (x - 1, y), (x, y)] {
     labels.add(if @rows.get(row) is some(text) { text.get(column) } else { none })
+  }
+
+  if 0 < x < @width() and 0 < y < @height() {
+    (a, b, c, d) = (@rows[y - 1][x - 1], @rows[y - 1][x], @rows[y][x - 1], @rows[y][x])
+    if (a == d and @beats_both(a, b, c)) or (b == c and @beats_both(b, a, d)) { return false }
   }
 
   labels.size >= 3
@@ -167,19 +180,18 @@ pub fn Sample.parents(self) -> List<Int> {
   around.map(all => all.max_by(wall => around[wall - 1].size) else 0)
 }
 
-test "random samples have checkerboards with no, one and two listed labels" {
-  var listed_counts = Set<Int>()
-  for seed in 0..50 {
+test "random samples have won corners of two and three labels, with any number of them listed" {
+  var counts = Set<(Int, Int)>()
+  for seed in 0..300 {
     drawn = random_sample(u64(seed))
     cells = drawn.rows.join("")
     for (from, to) in drawn.links() {
       if to == from + drawn.width() + 1 and cells[from] != cells[from + 1] {
-        listed_counts.add(
-          drawn.priority.bytes.count(label => cells.bytes[from..from + 2].has(label))
-        )
+        labels = Set.of([cells[from], cells[from + 1], cells[to - 1]])
+        counts.add((labels.size, drawn.priority.bytes.count(label => labels.has(label))))
       }
     }
   }
 
-  expect listed_counts == Set.of([0, 1, 2])
+  expect counts == Set.of([(2, 0), (2, 1), (2, 2), (3, 0), (3, 1), (3, 2), (3, 3)])
 }

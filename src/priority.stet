@@ -1,4 +1,4 @@
-// Which cells connect, and who wins where four cells meet like a checkerboard.
+// Which cells connect, and who wins where two like cells touch only at a corner.
 import ./grid { Cell }
 import ./picture { Label, Picture }
 
@@ -59,17 +59,14 @@ pub proof fn lower_unlisted_wins(priority: Priority, a: Label, b: Label) {
 }
 
 // Returns whether two cells are directly part of the same shape: they have the same label, and
-// either share an edge or win a checkerboard corner.
+// either share an edge, or share a corner where they outrank both other cells.
 pub fn Priority.connects(self, labels: Picture, a: Cell, b: Cell) -> Bool {
   label = labels.get(a) else return false
   if labels.get(b) != label { return false }
 
   match ((a.x - b.x).abs(), (a.y - b.y).abs()) {
     (0, 1) | (1, 0) => true
-    (1, 1) => {
-      rival = labels.rows[a.y][b.x]
-      labels.rows[b.y][a.x] == rival and @outranks(label, rival)
-    }
+    (1, 1) => @outranks(label, labels.rows[a.y][b.x]) and @outranks(label, labels.rows[b.y][a.x])
     else => false
   }
 }

@@ -21,8 +21,19 @@ test "among unlisted labels, the lower code point connects" {
   expect diagonals("ba\nab", each("", "z")) == (false, true)
 }
 
-test "nothing connects diagonally unless the corner is a checkerboard" {
-  expect diagonals(each("ab\nca", "ba\nac", "aa\naa", "aa\nba", "ab\ncd"), "abc") == (false, false)
+test "at a corner of three labels, a pair that outranks both others connects" {
+  listed = each("abc", "acb", "ab", "a", "z", "")
+  expect diagonals("ab\nca", listed) == (true, false)
+  expect diagonals("ba\nac", listed) == (false, true)
+}
+
+test "at a corner of three labels, nothing connects if either other label outranks the pair" {
+  expect diagonals(each("ab\nca", "ba\nac"), each("bac", "cab", "bca", "b", "c")) == (false, false)
+  expect diagonals(each("ba\ncb", "bc\nab", "ab\nbc", "ca\nbc"), "") == (false, false)
+}
+
+test "nothing connects diagonally but like cells that touch only there" {
+  expect diagonals(each("aa\nbc", "aa\naa", "aa\nba", "ab\ncd"), "abc") == (false, false)
 }
 
 test "a priority list has each label once" {

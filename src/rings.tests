@@ -26,7 +26,12 @@ test "a diamond surrounds its middle only if it wins its corners" {
 }
 
 test "a region that only touches itself at a junction surrounds nothing" {
-  expect parents("aaa\naba\naac", "") == [0, 0, 0]
+  expect parents("aaa\naba\naac", each("b", "c")) == [0, 0, 0]
+}
+
+test "a region that connects to itself at a corner of three labels has a hole there" {
+  expect parents("aaa\naba\naac", "") == [0, 1, 0]
+  expect traced("aaa\naba\naac", "").1[0].holes.size == 1
 }
 
 fn steps_of(list: [Border], ring: Ring) -> List<Step> {

@@ -25,6 +25,8 @@ round_trip() {
 
 round_trip noise 700 700 'int(rand() * 4)'
 round_trip checkerboard 700 700 '(x + y) % 2' 245001
+# The 1s win, so each of their 466 diagonals is a region, as is each of the other 326,667 cells.
+round_trip diagonals 700 700 '(x + y) % 3' 327133
 round_trip nested 1000 1000 'min(min(x, w - 1 - x), min(y, h - 1 - y)) % 2' 500
 round_trip plain 2000 2000 0 1
 round_trip wide 300000 1 'x % 2' 300000
