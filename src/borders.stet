@@ -64,12 +64,15 @@ pub spec fn Terrain.has_connected_regions(self) -> Bool {
   }
 }
 
-// Three or more labels meet at the point, counting the outside as one.
-pub spec fn is_junction(cells: Picture, point: Point) -> Bool {
+// Three or more labels meet at the point, counting the outside as one, and no two cells connect
+// diagonally there.
+pub spec fn is_junction(cells: Picture, priority: Priority, point: Point) -> Bool {
   opaque
 
   Point { x, y } = point
   if not fits(point, cells.width, cells.height) { return false }
+  if priority.connects(cells, Cell { x: x - 1, y: y - 1 }, Cell { x, y }) { return false }
+  if priority.connects(cells, Cell { x, y: y - 1 }, Cell { x: x - 1, y }) { return false }
 
   (a, b) = (cells.get(Cell { x: x - 1, y: y - 1 }), cells.get(Cell { x, y: y - 1 }))
   (c, d) = (cells.get(Cell { x: x - 1, y }), cells.get(Cell { x, y }))
@@ -90,7 +93,7 @@ pub spec fn Terrain.leads_to(self, step: Step) -> Step {
 // The path follows the region on its right, and passes no junction.
 pub spec fn Terrain.is_stretch(self, path: [Step]) -> Bool {
   (every step in path { divides(@map, step) }) and every at in 1..path.size {
-    path[at] == @leads_to(path[at - 1]) and not is_junction(@cells, path[at].start())
+    path[at] == @leads_to(path[at - 1]) and not is_junction(@cells, @priority, path[at].start())
   }
 }
 
@@ -98,20 +101,21 @@ pub spec fn Terrain.is_stretch(self, path: [Step]) -> Bool {
 pub spec fn Terrain.is_whole(self, path: [Step]) -> Bool {
   path.size > 0
     and @is_stretch(path)
-    and if is_junction(@cells, path[0].start()) {
-      is_junction(@cells, path[path.size - 1].end())
+    and if is_junction(@cells, @priority, path[0].start()) {
+      is_junction(@cells, @priority, path[path.size - 1].end())
     } else {
       path[0] == @leads_to(path[path.size - 1])
     }
 }
 
 // The path has no junction but at its ends. Either both of those are junctions, or it's a loop.
-pub spec fn breaks_at_junctions(path: [Step], cells: Picture) -> Bool {
+pub spec fn breaks_at_junctions(path: [Step], cells: Picture, priority: Priority) -> Bool {
   if path.size == 0 { return false }
 
   (start, end) = (path[0].start(), path[path.size - 1].end())
-  (every at in 1..path.size { not is_junction(cells, path[at].start()) })
-    and (start == end or (is_junction(cells, start) and is_junction(cells, end)))
+  (every at in 1..path.size { not is_junction(cells, priority, path[at].start()) })
+    and (start == end
+      or (is_junction(cells, priority, start) and is_junction(cells, priority, end)))
 }
 
 // Where two cells connect diagonally, the path turns away, and never cuts between them. That goes
@@ -184,7 +188,7 @@ pub fn Terrain.next_around(self, step: Step) -> Step {
 fn Terrain.next_along(self, step: Step) -> Step? {
   proved require @is_sound(), divides(@map, step)
   claim never panics
-  claim (result is none) == is_junction(@cells, step.end())
+  claim (result is none) == is_junction(@cells, @priority, step.end())
   claim if result is some(next) {
     next == @leads_to(step) and left_of(@map, next) == left_of(@map, step)
   }
@@ -200,7 +204,7 @@ fn Terrain.next_along(self, step: Step) -> Step? {
 fn Terrain.starts_at_junction(self, step: Step) -> Bool {
   proved require @is_sound(), divides(@map, step)
   claim never panics
-  claim result == is_junction(@cells, step.start())
+  claim result == is_junction(@cells, @priority, step.start())
 
   @next_along(step.reversed()) is none
 }
@@ -247,7 +251,8 @@ spec fn has_steps_before(
   every step: Step {
     if (step.start().y, step.start().x, Int(step.heading)) < (y, x, at)
         and divides(terrain.map, step)
-        and (is_junction(terrain.cells, step.start()) or not only_from_junctions) {
+        and (is_junction(terrain.cells, terrain.priority, step.start())
+          or not only_from_junctions) {
       found.has(step.edge())
     }
   }
@@ -255,7 +260,7 @@ spec fn has_steps_before(
 
 spec fn Borders.has_all_junctions(self, terrain: Terrain) -> Bool {
   every step: Step {
-    if divides(terrain.map, step) and is_junction(terrain.cells, step.start()) {
+    if divides(terrain.map, step) and is_junction(terrain.cells, terrain.priority, step.start()) {
       @index_of.has(step.edge())
     }
   }
@@ -289,7 +294,8 @@ fn add_borders(edit borders: Borders, terrain: Terrain, only_from_junctions: Boo
 fn add_border(edit borders: Borders, terrain: Terrain, first: Step) {
   proved require terrain.is_sound(), borders.is_sound(terrain)
   proved require divides(terrain.map, first), not borders.index_of.has(first.edge())
-  proved require is_junction(terrain.cells, first.start()) or borders.has_all_junctions(terrain)
+  proved require is_junction(terrain.cells, terrain.priority, first.start())
+    or borders.has_all_junctions(terrain)
   claim never panics
   claim terminates
   claim borders.is_sound(terrain) and borders.index_of.has(first.edge())
@@ -303,7 +309,7 @@ fn add_border(edit borders: Borders, terrain: Terrain, first: Step) {
     } else {
       path[0] == first
         and step == terrain.leads_to(path[path.size - 1])
-        and not is_junction(terrain.cells, step.start())
+        and not is_junction(terrain.cells, terrain.priority, step.start())
     }
 
     invariant every taken in path + [step] {
@@ -331,16 +337,21 @@ fn add_border(edit borders: Borders, terrain: Terrain, first: Step) {
 
     borders.index_of[step.edge()] = borders.list.size
     path.push(step)
-    proof if not is_junction(terrain.cells, step.end()) { stays_new(terrain, before, step) }
+    proof if not is_junction(terrain.cells, terrain.priority, step.end()) {
+      stays_new(terrain, before, step)
+    }
+
     step = terrain.next_along(step) else break
   }
 
   spec last = path[path.size - 1]
-  prove if is_junction(terrain.cells, last.end()) { is_junction(terrain.cells, first.start()) } by {
+  prove if is_junction(terrain.cells, terrain.priority, last.end()) {
+    is_junction(terrain.cells, terrain.priority, first.start())
+  } by {
     prove not before.index_of.has(last.reversed().edge())
   }
 
-  prove if not is_junction(terrain.cells, last.end()) { step == first } by {
+  prove if not is_junction(terrain.cells, terrain.priority, last.end()) { step == first } by {
     if path.find_where(taken => taken.edge() == step.edge()) is some(at) {
       prove path[at] == step
       if at > 0 { walks_never_merge(terrain, path[at - 1], last) }

@@ -92,15 +92,33 @@ pub proof fn corner_rule(priority: Priority, labels: Picture, a: Cell, b: Cell, 
   require labels.has(a), labels.has(d)
   require b.x == d.x == a.x + 1, c.x == a.x, c.y == d.y == a.y + 1, b.y == a.y
 
-  spec falling = labels.rows[a.y][a.x]
-  spec rising = labels.rows[b.y][b.x]
-  spec is_checkerboard = falling != rising and labels.get(d) == falling and labels.get(c) == rising
-  claim priority.connects(labels, a, d) == (is_checkerboard and priority.outranks(falling, rising))
-  claim priority.connects(labels, b, c) == (is_checkerboard and priority.outranks(rising, falling))
+  spec (at_a, at_b) = (labels.rows[a.y][a.x], labels.rows[b.y][b.x])
+  spec (at_c, at_d) = (labels.rows[c.y][c.x], labels.rows[d.y][d.x])
+  claim priority.connects(labels, a, d)
+    == (at_a == at_d and priority.outranks(at_a, at_b) and priority.outranks(at_a, at_c))
+  claim priority.connects(labels, b, c)
+    == (at_b == at_c and priority.outranks(at_b, at_a) and priority.outranks(at_b, at_d))
+
+  // Nobody wins a corner where like cells share an edge.
+  claim if priority.connects(labels, a, d) or priority.connects(labels, b, c) {
+    at_a != at_b and at_a != at_c and at_d != at_b and at_d != at_c
+  }
 
   // Two shapes never cross, and a checkerboard is never left undecided.
   claim not (priority.connects(labels, a, d) and priority.connects(labels, b, c))
-  claim if is_checkerboard {
+  claim if at_a == at_d and at_b == at_c and at_a != at_b {
     priority.connects(labels, a, d) or priority.connects(labels, b, c)
+  }
+}
+
+// A thin line of the label that's listed first never falls apart, whatever is on its two sides.
+pub proof fn first_listed_holds_together(priority: Priority, labels: Picture, a: Cell, b: Cell) {
+  require priority.listed.size > 0, (a.x - b.x).abs() == 1, (a.y - b.y).abs() == 1
+
+  spec first = priority.listed[0]
+  claim if labels.get(a) == first and labels.get(b) == first {
+    priority.connects(labels, a, b)
+      or labels.get(Cell { x: a.x, y: b.y }) == first
+      or labels.get(Cell { x: b.x, y: a.y }) == first
   }
 }

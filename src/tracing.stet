@@ -41,7 +41,7 @@ pub fn trace(cells: Picture, priority: Priority) -> Tracing {
   claim depicts(result.shapes, map, cells)
   claim every border in result.shapes.borders {
     is_unbroken(border.steps)
-      and borders.breaks_at_junctions(border.steps, cells)
+      and borders.breaks_at_junctions(border.steps, cells, priority)
       and borders.spares_winners(border.steps, cells, priority)
   }
 

@@ -29,12 +29,12 @@ pub proof fn walks_turn_around_losers(terrain: Terrain, step: Step) {
 pub proof fn sides_part_at_junctions(terrain: Terrain, step: Step) {
   require terrain.is_sound(), divides(terrain.map, step)
 
-  claim is_junction(terrain.cells, step.end())
+  claim is_junction(terrain.cells, terrain.priority, step.end())
     == (terrain.leads_to(terrain.leads_to(step).reversed()) != step.reversed())
 
   unfold terrain.leads_to(step)
   unfold terrain.leads_to(terrain.leads_to(step).reversed())
-  unfold is_junction(terrain.cells, step.end())
+  unfold is_junction(terrain.cells, terrain.priority, step.end())
   corner_agrees(terrain, step.end())
   cases step.heading, terrain.leads_to(step).heading
 }
@@ -60,7 +60,7 @@ proof fn corner_agrees(terrain: Terrain, point: Point) {
 // A whole border has the step that leads to any of its own, unless there's a junction between.
 proof fn reaches_back(terrain: Terrain, path: [Step], at: Int, step: Step) {
   require terrain.is_sound(), terrain.is_whole(path), 0 <= at < path.size
-  require divides(terrain.map, step), not is_junction(terrain.cells, step.end())
+  require divides(terrain.map, step), not is_junction(terrain.cells, terrain.priority, step.end())
   require path[at].edge() == terrain.leads_to(step).edge()
 
   claim any taken in path { taken.edge() == step.edge() }
@@ -76,7 +76,7 @@ proof fn reaches_back(terrain: Terrain, path: [Step], at: Int, step: Step) {
 // A step that's on no border yet doesn't lead onto one, except at a junction.
 proof fn stays_new(terrain: Terrain, borders: Borders, step: Step) {
   require terrain.is_sound(), borders.is_sound(terrain), not borders.index_of.has(step.edge())
-  require divides(terrain.map, step), not is_junction(terrain.cells, step.end())
+  require divides(terrain.map, step), not is_junction(terrain.cells, terrain.priority, step.end())
 
   claim not borders.index_of.has(terrain.leads_to(step).edge())
 
@@ -132,9 +132,9 @@ proof fn step_is_found(map: RegionMap, found: Map<Edge, Size>, step: Step) {
   claim if divides(map, step) { found.has(step.edge()) }
 }
 
-// At a checkerboard, both the winner's walk and the loser's go around the losing cell. The step
+// At a won corner, both the winner's walk and the loser's go around the losing cell. The step
 // has the winner on its right.
-pub proof fn walks_turn_at_checkerboards(terrain: Terrain, step: Step) {
+pub proof fn walks_turn_at_won_corners(terrain: Terrain, step: Step) {
   spec beyond = ahead_of(step.left_cell(), step.heading)
 
   require terrain.is_sound(), terrain.priority.connects(terrain.cells, step.right_cell(), beyond)
@@ -167,5 +167,7 @@ proof fn border_spares_winners(terrain: Terrain, path: [Step]) {
 }
 
 proof fn junctions_have_no_winner(step: Step, next: Heading, cells: Picture, priority: Priority) {
-  claim if is_junction(cells, step.end()) { turns_around_losers(step, next, cells, priority) }
+  claim if is_junction(cells, priority, step.end()) {
+    turns_around_losers(step, next, cells, priority)
+  }
 }

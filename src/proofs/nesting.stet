@@ -70,7 +70,7 @@ proof fn same_across_corner(
 
   claim winding_of(ring, found.list, step.right_cell()) == winding_of(ring, found.list, beyond)
 
-  borders.walks_turn_at_checkerboards(terrain, step)
+  borders.walks_turn_at_won_corners(terrain, step)
   next = terrain.leads_to(step)
   cycle_is_closed(terrain, found, ring, region)
   ring_jumps(terrain, found, ring, region, step)

@@ -99,9 +99,12 @@ proof fn side_is_whole(terrain: Terrain, found: Borders, side: Side, at: Int) {
 
   spec size = found.list[side.border].steps.size
   spec step = step_at(side, found.list, at)
-  claim if at > 0 { not is_junction(terrain.cells, step.start()) }
+  claim if at > 0 {
+    not is_junction(terrain.cells, terrain.priority, step.start())
+  }
+
   claim if at + 1 < size { terrain.leads_to(step) == step_at(side, found.list, at + 1) }
-  claim if at + 1 == size and not is_junction(terrain.cells, step.end()) {
+  claim if at + 1 == size and not is_junction(terrain.cells, terrain.priority, step.end()) {
     terrain.leads_to(step) == step_at(side, found.list, 0)
   }
 
@@ -132,7 +135,7 @@ proof fn next_side_follows(terrain: Terrain, found: Borders, side: Side) {
   step = terrain.leads_to(side.last_step(list))
   step_of_side(terrain, found, side, size - 1)
   side_of_step(terrain, found, step)
-  if is_junction(terrain.cells, step.start()) {
+  if is_junction(terrain.cells, terrain.priority, step.start()) {
     prove every at in 1..list[next.border].steps.size { step_at(next, list, at) != step } by {
       side_is_whole(terrain, found, next, at)
     }
