@@ -186,6 +186,37 @@ test "trace says what's wrong with its input" with scenarios {
   })
 }
 
+const half_a_flag = "U+1F1EB is half of a flag, so it can't be a label"
+const skin_tone = "U+1F3FD is a skin tone, so it can't be a label"
+
+test "flags and skin tones are refused in a grid and in a priority list" with scenarios {
+  with_tool(() => {
+    expect run_command("trace", input: "🇫🇷🇩🇪\n🇩🇪🇫🇷\n")
+      == refusal(1, "line 1, column 1: {half_a_flag}")
+    expect run_command("trace", input: "👍🏽👍🏽\n") == refusal(1, "line 1, column 2: {skin_tone}")
+    expect run_command("trace", input: "ab\na👍🏽\n") == refusal(1, "line 2, column 3: {skin_tone}")
+    expect run_command("trace --priority 👍🏽", input: "ab\n")
+      == refusal(2, "--priority: {skin_tone}")
+    expect run_command("trace --priority 🇫🇷", input: "ab\n")
+      == refusal(2, "--priority: {half_a_flag}")
+  })
+}
+
+test "flags and skin tones are refused in an outline file, whole or in part" with scenarios {
+  (label, problem) = each(
+    ("\u{1f1eb}", half_a_flag),
+    ("🇫🇷", half_a_flag),
+    ("\u{1f3fd}", skin_tone),
+    ("👍🏽", skin_tone),
+    (" \u{1f3fd}", skin_tone),
+    ("👩\u{1f3fd}\u{200d}💻", skin_tone),
+    ("\u{301}", "U+0301 is invisible, so it can't be a label"),
+    ("👍👍", "expected one character in quotes, such as 'a', but found \"'👍👍'\""),
+  )
+  edited = checker_outlines.replace("'a'", "'{label}'")
+  with_tool(() => expect run_command("fill", input: edited) == refusal(1, "line 10: {problem}"))
+}
+
 fn refilled(text: Str, listed: Str) -> CommandResult {
   run_command("fill", input: run_command("trace -p '{listed}'", input: text).stdout)
 }

@@ -23,12 +23,24 @@ pub fn Error.message(self) -> Text {
 }
 
 // A character that takes no room, such as a combining accent, would make a cell that nobody sees.
+// Half of a flag or of a toned emoji would make two cells of what looks like one.
 pub fn is_label(character: Char) -> Bool {
-  not character.is_unsafe_to_print() and unicode.char_width(character) > 0
+  not character.is_unsafe_to_print()
+    and unicode.char_width(character) > 0
+    and not is_half(character)
+}
+
+pub fn is_half(character: Char) -> Bool { describe_half(character) is not none }
+
+table describe_half(character: Char) -> Str? {
+  '\u{1f1e6}'..='\u{1f1ff}' => "half of a flag"
+  '\u{1f3fb}'..='\u{1f3ff}' => "a skin tone"
+  else                      => none
 }
 
 pub fn not_a_label(character: Char) -> Text {
-  "U+{Int(character).hex(4).upper_ascii()} is invisible, so it can't be a label"
+  reason = describe_half(character) else "invisible"
+  "U+{Int(character).hex(4).upper_ascii()} is {reason}, so it can't be a label"
 }
 
 pub fn parse(text: Str) -> Picture {

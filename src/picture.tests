@@ -17,3 +17,15 @@ test "an invisible character isn't a label" {
   character = each('\t', '\r', '\u{1b}', '\u{301}', '\u{fe0f}', '\u{feff}', '\u{2028}')
   expect parse("ab\né{character}b\n") fails Error.bad_label(2, 2, character)
 }
+
+test "no regional indicator or skin tone is a label, even alone" {
+  code = if each(true, false) { each(0x1f1e6..0x1f200) } else { each(0x1f3fb..0x1f400) }
+  character = Char.of(u32(code)) else panic("it's a character")
+  expect parse("{character}") fails Error.bad_label(1, 1, character)
+  expect not not_a_label(character).contains("invisible")
+}
+
+test "other emoji, and the code points next to the refused ones, are labels" {
+  label = each('🟥', '👍', '\u{1f1e5}', '\u{1f200}', '\u{1f3fa}', '\u{1f400}')
+  expect to_text(parse("{label}")) == "{label}\n"
+}

@@ -100,6 +100,12 @@ pub fn Words.label(edit self) -> Label {
       @skip_bytes(size + 2)
       return label
     }
+
+    // A flag or a toned emoji looks like one character, so say which part of it is wrong.
+    (others, _) = @rest[1 + size..].cut('\'')
+    if ([label] + others.char_list()).first_where(picture.is_half) is some(half) {
+      fail @error(picture.not_a_label(half))
+    }
   }
 
   fail @expected("one character in quotes, such as 'a'")
