@@ -13,12 +13,16 @@ wrong option or a file that can't be read, and 3 if the output couldn't be writt
 as with `| head`, ends it quietly with 141.
 
 ## Tracing
-A grid has a line for each row and a character for each cell. Where four cells meet like a
-checkerboard, the label that comes first in `--priority` connects diagonally. The list has no
-separators, since a comma can be a label. If it starts with a dash, write it as `--priority=-#`.
+A grid has a line for each row, and a cell is one Unicode code point. So combining accents, flags
+and skin tones are refused, though other emoji, such as 🟥 and 👍, are labels.
 
-    $ printf '.....\n..#..\n.#.#.\n..#..\n.....\n' > diamond.txt
-    $ ./outline trace diamond.txt --priority '#.'
+Two like cells that touch only at a corner connect there just when their label outranks the labels
+of both other cells. `--priority` lists labels from the highest down. Unlisted ones come after
+those, with the lower code point first. The list has no separators, since a comma can be a label.
+If it starts with a dash, write it as `--priority=-#`.
+
+    $ printf '.....\n..#..\n.#o#.\n..#..\n.....\n' > diamond.txt
+    $ ./outline trace diamond.txt --priority '#'
     size 5 5
 
     border 1 left outside right 1 points 0,0 5,0 5,5 0,5 0,0
@@ -27,15 +31,15 @@ separators, since a comma can be a label. If it starts with a dash, write it as 
 
     region 1 '.' area 20 outer +1 hole -2
       region 2 '#' area 4 outer +2 hole -3
-        region 3 '.' area 1 outer +3
+        region 3 'o' area 1 outer +3
 
-With `--priority '.#'`, the dots connect instead, and the diamond is four separate regions.
+With `--priority '.#'`, the dots outrank the diamond, which is then four separate regions.
 
 - **size** is the width and the height. A point is `x,y`, from `0,0` at the top left, with y
   growing downward.
 - A **border** runs from one junction to the next, or is a loop. A junction is where three or more
-  labels meet, counting the outside as one. `left` and `right` are the regions that you'd have
-  beside you if you walked its points on screen.
+  labels meet, counting the outside as one, and no two cells connect diagonally. `left` and `right`
+  are the regions that you'd have beside you if you walked its points on screen.
 - A **region** is indented under the innermost region that surrounds it. Its area is the number of
   its own cells. It has one `outer` ring and a ring for each `hole`. A ring lists borders end to
   end, `+` forward and `-` backward, so that the region is always on the right.
@@ -43,12 +47,13 @@ With `--priority '.#'`, the dots connect instead, and the diamond is four separa
 ## Editing and filling
 You can move, add or remove points, change labels, and add or remove borders and regions, with any
 numbers and in any order. Lines have to stay horizontal or vertical. `fill` ignores areas and
-indents, so leave them as they are. It refuses an open ring, a gap or an overlap, and says where.
+indents, so leave them as they are. It goes by a ring's direction, and doesn't check the words
+`outer` and `hole`. It refuses an open ring, a gap or an overlap, and says where.
 
-    $ ./outline trace diamond.txt --priority '#.' | sed "s/region 3 '.'/region 3 'o'/" | ./outline fill
+    $ ./outline trace diamond.txt --priority '#' | sed "s/region 3 'o'/region 3 'x'/" | ./outline fill
     .....
     ..#..
-    .#o#.
+    .#x#.
     ..#..
     .....
 
@@ -62,9 +67,11 @@ The proofs hold for every grid, priority list and outline file, as long as memor
 
 **Tracing**
 - Filling the traced borders gives back the grid, cell for cell.
-- At a checkerboard corner, exactly one label connects, and it's the one with the higher priority,
-  or if neither is listed, the lower code point. A border that passes that corner, or closes its
-  loop there, turns around a losing cell. The list is the one that was typed.
+- Two like cells that touch only at a corner win it, and connect there, just when their label
+  outranks both other cells, by the list that was typed and then by the lower code point. So two
+  shapes never cross, a checkerboard always has one winner, and a thin line of the first listed
+  label never falls apart.
+- A border that passes a won corner, or closes its loop there, turns around a losing cell.
 - Two cells share a region just when a chain of shared edges and won corners joins them. Regions are
   numbered in the reading order of their first cells, and a region's area is the number of its cells.
 - Every edge between two regions is on exactly one border. That border is an unbroken line, and
@@ -94,7 +101,7 @@ The proofs hold for every grid, priority list and outline file, as long as memor
 - Tracing, reading outlines and filling always finish.
 
 The proofs stop short of the whole text, so these are only tested:
-- Reading and printing a grid, and which priority lists are refused.
+- Reading and printing a grid, and which labels and priority lists are refused.
 - Printing and parsing the `size` and `region` lines, with their indents, and joining and splitting
   a file's lines. Random grids go through both commands and back.
 - That a border has no needless points, and that siblings print in order.
@@ -104,6 +111,7 @@ The proofs stop short of the whole text, so these are only tested:
   model that paints the rings.
 - The wording of errors, the places that they name, and the exit codes. The same model checks the
   cell that's named for a gap or an overlap.
+- That an outline file from before corners of three labels could connect fills to the same grid.
 - That borders which repeat edges can't make `fill` use more memory than the grid and the file need.
 - That a long priority list doesn't slow tracing down.
 - That the built program handles grids of up to four million cells.
