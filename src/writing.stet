@@ -53,7 +53,6 @@ fn border_line(number: Int, border: Border) -> Text {
     line.add(" {point}")
   }
 
-  prove every word in head { words.is_word(word) }
   prove every point in points { words.is_word(spelling.point_word(point)) }
 
   proof words.splits_back("border", head + spelling.point_words(points))

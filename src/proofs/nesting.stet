@@ -196,9 +196,13 @@ proof fn outer_surrounds(
     side_of_step(terrain, found, top)
     ring_jumps(terrain, found, ring, index + 1, top)
 
-    // Crossing the top edge enters the ring if it's this region's, and may leave the one above's.
+    // Crossing the top edge enters the ring if it's this region's.
     prove ring.has(side) == (region == index + 1)
+
+    // It leaves the ring only if that belongs to the region above.
     prove if ring.has(side.opposite()) { above == index + 1 }
+
+    // So the winding is that of the cell above, changed by those two crossings.
     prove winding_of(ring, found.list, cell)
       == Int(is_within(outlines, above, index + 1))
         + Int(region == index + 1)

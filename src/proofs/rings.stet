@@ -168,6 +168,8 @@ proof fn chain_closes(terrain: Terrain, found: Borders, ring: [Side], region: In
 
   if ring.find(next_side(terrain, found, ring[ring.size - 1])) is some(at) and at > 0 {
     sides_never_merge(terrain, found, ring[at - 1], ring[ring.size - 1])
+
+    // The last side would then be in the ring twice.
     count_of_repeated(ring, at - 1, ring.size - 1)
   }
 }
