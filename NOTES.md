@@ -15,6 +15,10 @@ None.
 7. An outline file that I saved before fills to the same grid, unless it has a label that's now
    refused.
 8. All that README.md calls proved stays proved.
+9. The SVG shows the grid that `fill` gives: every cell is covered by exactly one path, in its
+   label's color, or by no path if that color is `none`.
+10. The SVG is well-formed XML, whatever the labels are.
+11. Reordering an outline file's borders and regions never changes the SVG.
 
 ## Other rules
 - A listed label beats an unlisted one. The list may name labels that the grid lacks, but none twice.
@@ -40,3 +44,15 @@ None.
   neighbors may share a label.
 - `fill` goes by a ring's direction, and doesn't check the words `outer` and `hole`.
 - An edge that's drawn twice is reported on the later of its lines, which may not be the edited one.
+- `svg` takes time and memory of the same order as `fill`.
+- In the SVG, a ring starts at the leftmost of its topmost points, keeps its direction, and has a
+  point only where it turns. `Z` draws its last side. A path has its rings in the order written.
+- Labels that share a color still get a group each, and neighbors that share a label a path each.
+- In `data-label`, `&`, `<`, `>` and `"` are written as entities, and `'` as it is. XML can't hold
+  U+FFFE or U+FFFF, so those are spelled `U+FFFE` and `U+FFFF`.
+- A palette may be empty, or name labels that the file lacks, but none twice. A repeat is reported on
+  its later line. Blank lines are skipped, and a color's digits are printed in lowercase.
+- A palette's label and color need a space or a tab between them. Blanks around them are ignored, and
+  anything else on the line is refused. `none` is only lowercase.
+- A palette is always a file, so `--palette -` is refused. One that isn't UTF-8 is unreadable.
+- A bad scale or palette is reported before the outlines are read, even if they're faulty too.
