@@ -6,7 +6,7 @@ import ./corners
 import ./grid { Coordinate }
 import ./picture { Label }
 import ./regions { RegionId, outside, region_name }
-import ./rings { Side, SideSet, is_ring_of }
+import ./rings { Ring, Side, SideSet, is_ring_of }
 import ./spelling
 import ./steps { Edge, Point }
 import ./tracing { Shapes }
@@ -23,7 +23,10 @@ type Document {
   claim every border in @shapes.borders { corners.is_unbroken(border.steps) }
   claim @border_places.size == @shapes.borders.size
   claim every index, entry in @border_places.entry_list() { entry.value.index == index }
-  claim every ring in @rings { ring.sides.size > 0 }
+  claim every ring in @rings { ring.sides.size > 0 and @shapes.labels.has(ring.region) }
+
+// A file's shapes, and each region's rings in the order that they're written.
+pub data Outlines { shapes: Shapes, rings: Map<RegionId, List<Ring>> }
 
 data BorderPlace { index: Size, line: Int }
 
@@ -71,6 +74,28 @@ pub fn read(text: Str) -> Shapes {
   document = parse(text)
   document.check_rings()
   document.shapes
+}
+
+// Reads as `read` does, and keeps the rings, which filling has no use for.
+pub fn read_outlines(text: Str) -> Outlines {
+  document = parse(text)
+  document.check_rings()
+  by_region = document.rings_by_region()
+  Outlines { shapes: take document.shapes, rings: by_region }
+}
+
+fn Document.rings_by_region(self) -> Map<RegionId, List<Ring>> {
+  var by_region = Map<RegionId, List<Ring>>()
+  for ring in @rings {
+    sides = ring.sides.map(written => Side {
+      border: @border_places[written.number].index,
+      is_reversed: written.is_reversed,
+    })
+
+    by_region.get_or_insert(ring.region, []).push(sides)
+  }
+
+  by_region
 }
 
 fn parse(text: Str) -> Document {

@@ -14,6 +14,18 @@ test "written shapes read back the same" (seed: u64) {
   expect read(output.utf8_lossy()) == traced.shapes
 }
 
+test "written rings read back the same" (seed: u64) {
+  sample = model.random_sample(seed)
+  traced = tracing.trace(picture.parse(sample.text()), priority.parse(sample.priority))
+  var output = List<u8>()
+  writing.write(traced, line => output.extend(line))
+  outlines = read_outlines(output.utf8_lossy())
+  expect outlines.shapes == traced.shapes and outlines.rings.size == traced.outlines.size
+  for index, outline in traced.outlines {
+    expect outlines.rings[index + 1] == [outline.outer] + outline.holes
+  }
+}
+
 const halves = """
   size 2 1
   border 1 left outside right 2 points 1,0 2,0 2,1 1,1
