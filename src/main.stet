@@ -6,6 +6,7 @@ import ./filling
 import ./picture
 import ./priority
 import ./reading
+import ./svg
 import ./tracing
 import ./writing
 
@@ -15,13 +16,19 @@ data Options { command: Command }
 type Command =
   | trace(file: cli.FileOrDash?, TraceOptions)  // print the outlines of a grid
   | fill(file: cli.FileOrDash?)                 // print the grid that some outlines describe
+  | svg(file: cli.FileOrDash?, SvgOptions)      // draw some outlines as SVG
 
 data TraceOptions {
   priority: Text = "",  // which labels connect diagonally, highest first
 }
 
+data SvgOptions {
+  scale: svg.Scale = 10,  // how many pixels wide a cell is
+}
+
 Options is cli.Cli { command as "COMMAND" }
 TraceOptions is cli.Cli { priority as "-p --priority LABELS" }
+SvgOptions is cli.Cli { scale as "--scale N" }
 
 // Each case holds the message for the user.
 type Failure = invalid_input(Text) | invalid_option(Text) | read_failed(Text) | write_failed(Text)
@@ -72,12 +79,22 @@ fn print_grid(file: cli.FileOrDash?) {
   io.with_stdout(add => add(picture.to_text(cells))) catch e { fail lost_output(e) }
 }
 
+fn print_svg(file: cli.FileOrDash?, options: SvgOptions) {
+  input = read_input(file)
+  outlines = reading.read_outlines(input) catch e { fail Failure.invalid_input(e.message()) }
+
+  // Only filling finds a gap or an overlap.
+  _ = filling.fill(outlines.shapes) catch e { fail Failure.invalid_input(e.message()) }
+  io.with_stdout(add => svg.write(outlines, options.scale, add)) catch e { fail lost_output(e) }
+}
+
 fn lost_output(error: io.Error) -> Failure { :write_failed("the output is incomplete: {error}") }
 
 fn run(command: Command) {
   match command {
     :trace(file, options) => print_outlines(file, options)
     :fill(file) => print_grid(file)
+    :svg(file, options) => print_svg(file, options)
   }
 }
 

@@ -1,0 +1,72 @@
+// Writes outlines as SVG, with a group for each label and a path for each region.
+import ./grid { Coordinate }
+import ./palette
+import ./picture { Label }
+import ./polygons
+import ./reading { Outlines }
+import ./regions { RegionId }
+import ./steps { Point }
+
+// How many pixels wide a cell is.
+pub type Scale = Int where 1 <= it <= 10_000, "has to be a whole number from 1 to 10000"
+
+// Passes the text to `add` a line at a time.
+pub fn write<E>(outlines: Outlines, scale: Scale, add: fn([u8]) fails E) {
+  add(opening_line(outlines.shapes.width, outlines.shapes.height, scale))
+  for (label, layer) in layers(outlines) {
+    color = palette.default_color(label)
+    add("  <g data-label=\"{escaped(label)}\" fill=\"#{color.hex(6)}\">\n")
+    for region in layer { add(path_line(outlines, region)) }
+    add("  </g>\n")
+  }
+
+  add("</svg>\n")
+}
+
+fn opening_line(width: Coordinate, height: Coordinate, scale: Scale) -> Text {
+  "<svg xmlns=\"http://www.w3.org/2000/svg\" width=\"{width * scale}\" height=\"{height * scale}\" "
+    + "viewBox=\"0 0 {width} {height}\" shape-rendering=\"crispEdges\">\n"
+}
+
+// Returns each label with its regions. Both are sorted, so the order of a file's lines is lost.
+fn layers(outlines: Outlines) -> List<(Label, List<RegionId>)> {
+  by_label = outlines.rings.keys().sorted().group_by(region => outlines.shapes.labels[region])
+  by_label.keys().sorted().map(label => (label, by_label[label]))
+}
+
+// std's Html won't do here: it would escape an apostrophe, and turn both of the characters that XML
+// can't hold into U+FFFD.
+table escaped(label: Label) -> Text {
+  '&'        => "&amp;"
+  '<'        => "&lt;"
+  '>'        => "&gt;"
+  '"'        => "&quot;"
+  '\u{fffe}' => "U+FFFE"
+  '\u{ffff}' => "U+FFFF"
+  else       => "{label}"
+}
+
+fn path_line(outlines: Outlines, region: RegionId) -> Text {
+  var line = "    <path id=\"region-{region}\" d=\""
+  for index, ring in outlines.rings[region] {
+    if index > 0 { line.push(' ') }
+    add_polygon(edit line, polygons.of_ring(ring, outlines.shapes.borders))
+  }
+
+  line + "\"/>\n"
+}
+
+// The last point is the first one again, which Z goes back to.
+fn add_polygon(edit line: Text, points: [Point]) {
+  for at, point in points {
+    if at == 0 {
+      line.add("M{point.x} {point.y}")
+    } else if at == points.size - 1 {
+      line.push('Z')
+    } else if point.y == points[at - 1].y {
+      line.add("H{point.x}")
+    } else {
+      line.add("V{point.y}")
+    }
+  }
+}
