@@ -3,6 +3,7 @@ import cli
 import io
 import system
 import ./filling
+import ./palette { Palette }
 import ./picture
 import ./priority
 import ./reading
@@ -23,12 +24,13 @@ data TraceOptions {
 }
 
 data SvgOptions {
+  palette: cli.File?,     // a line for each label, such as 'o' #ffcc00 or '.' none
   scale: svg.Scale = 10,  // how many pixels wide a cell is
 }
 
 Options is cli.Cli { command as "COMMAND" }
 TraceOptions is cli.Cli { priority as "-p --priority LABELS" }
-SvgOptions is cli.Cli { scale as "--scale N" }
+SvgOptions is cli.Cli { palette as "--palette FILE", scale as "--scale N" }
 
 // Each case holds the message for the user.
 type Failure = invalid_input(Text) | invalid_option(Text) | read_failed(Text) | write_failed(Text)
@@ -79,13 +81,24 @@ fn print_grid(file: cli.FileOrDash?) {
   io.with_stdout(add => add(picture.to_text(cells))) catch e { fail lost_output(e) }
 }
 
+fn read_palette(given: cli.File?) -> Palette {
+  file = given else return Palette {}
+  text = io.read_text(file.path()) catch e { fail Failure.read_failed("--palette: {e}") }
+  palette.parse(text) catch e {
+    fail Failure.invalid_option("--palette: \"{file.text()}\": {e.message()}")
+  }
+}
+
 fn print_svg(file: cli.FileOrDash?, options: SvgOptions) {
+  colors = read_palette(options.palette)
   input = read_input(file)
   outlines = reading.read_outlines(input) catch e { fail Failure.invalid_input(e.message()) }
 
   // Only filling finds a gap or an overlap.
   _ = filling.fill(outlines.shapes) catch e { fail Failure.invalid_input(e.message()) }
-  io.with_stdout(add => svg.write(outlines, options.scale, add)) catch e { fail lost_output(e) }
+  io.with_stdout(add => svg.write(outlines, colors, options.scale, add)) catch e {
+    fail lost_output(e)
+  }
 }
 
 fn lost_output(error: io.Error) -> Failure { :write_failed("the output is incomplete: {error}") }

@@ -462,3 +462,101 @@ test "svg reports input that it can't read as fill does" with scenarios {
     expect run_command("svg missing") == refusal(2, "\"missing\": no such file or folder")
   })
 }
+
+fn svg_with_palette(colors: [u8], outlines: [u8], options: Str = "") -> CommandResult {
+  scenarios.write_file("colors.txt", colors)
+  run_command("svg --palette colors.txt {options}", input: outlines)
+}
+
+test "a label that's none gets no group, and a hole stays a hole" with scenarios {
+  outlines = """
+    size 5 5
+
+    border 1 left outside right 1 points 0,0 5,0 5,5 0,5 0,0
+    border 2 left 1 right 2 points 2,1 3,1 3,2 4,2 4,3 3,3 3,4 2,4 2,3 1,3 1,2 2,2 2,1
+    border 3 left 2 right 3 points 2,2 3,2 3,3 2,3 2,2
+
+    region 1 '.' area 20 outer +1 hole -2
+      region 2 '#' area 4 outer +2 hole -3
+        region 3 'o' area 1 outer +3
+
+    """
+  drawing = """
+    <svg xmlns="http://www.w3.org/2000/svg" width="50" height="50" viewBox="0 0 5 5" shape-rendering="crispEdges">
+      <g data-label="#" fill="#000000">
+        <path id="region-2" d="M2 1H3V2H4V3H3V4H2V3H1V2H2Z M2 2V3H3V2Z"/>
+      </g>
+      <g data-label="o" fill="#ffcc00">
+        <path id="region-3" d="M2 2H3V3H2Z"/>
+      </g>
+    </svg>
+
+    """
+  with_tool(() => {
+    expect svg_with_palette("'.' none\n'#' #000000\n'o' #ffcc00\n", outlines)
+      == CommandResult { stdout: drawing }
+    expect svg_with_palette("'.' none\n'#' none\n'o' none\n", outlines)
+      == CommandResult { stdout: svg_tag(5, 5) + "</svg>\n" }
+    expect svg_with_palette("", outlines) == run_command("svg", input: outlines)
+  })
+}
+
+test "labels that share a color stay apart, and a ring may touch itself" with scenarios {
+  colors = "\u{feff}' ' none\r\n\r\n'#'   #AABBCC\r\n''' #aabbcc\r\n'z' #123456\r\n"
+  outlines = """
+    size 4 4
+
+    border 1 left 1 right 3 points 2,2 3,2 3,3 2,3 2,2
+    border 2 left 1 right 2 points 2,2 1,2 1,1 2,1 2,2
+    border 3 left outside right 1 points 0,0 4,0 4,4 0,4 0,0
+
+    region 1 '#' area 14 outer +3 hole -1 -2
+      region 2 ' ' area 1 outer +2
+      region 3 ''' area 1 outer +1
+
+    """
+  drawing = """
+      <g data-label="#" fill="#aabbcc">
+        <path id="region-1" d="M0 0H4V4H0Z M1 1V2H2V3H3V2H2V1Z"/>
+      </g>
+      <g data-label="'" fill="#aabbcc">
+        <path id="region-3" d="M2 2H3V3H2Z"/>
+      </g>
+    </svg>
+
+    """
+  with_tool(() => {
+    expect svg_with_palette(colors, outlines, "--scale 1")
+      == CommandResult { stdout: svg_tag(4, 4, scale: 1) + drawing }
+  })
+}
+
+const with_a_gap = """
+  size 2 1
+  border 1 left outside right 1 points 0,0 1,0 1,1 0,1 0,0
+  region 1 'a' outer +1
+
+  """
+
+test "outlines are checked even if nothing would be drawn" with scenarios {
+  with_tool(() => {
+    expect svg_with_palette("'a' none\n", with_a_gap) == refusal(1, "cell 1,0 is in no region")
+  })
+}
+
+test "a bad palette is reported by name and line, before the outlines are checked" with scenarios {
+  outlines = each(copy one_cell.bytes, copy with_a_gap.bytes, List.filled(1, u8(0xff)))
+  name = `--palette: "colors.txt"`
+  with_tool(() => {
+    expect svg_with_palette("'z' #112233\n\n'z' #112233\n", outlines)
+      == refusal(2, "{name}: line 3: 'z' is listed twice")
+    expect svg_with_palette("'a' #12345\n", outlines) == refusal(
+      2,
+      "{name}: line 1: expected a color, such as #ffcc00 or none, but found \"#12345\"",
+    )
+    expect svg_with_palette([0xff], outlines) == refusal(2, "{name}: it isn't UTF-8 text")
+    expect run_command("svg --palette missing", input: outlines)
+      == refusal(2, `--palette: "missing": no such file or folder`)
+    expect run_command("svg --palette -", input: outlines).exit_code == 2
+  })
+}

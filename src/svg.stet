@@ -1,6 +1,6 @@
 // Writes outlines as SVG, with a group for each label and a path for each region.
 import ./grid { Coordinate }
-import ./palette
+import ./palette { Palette }
 import ./picture { Label }
 import ./polygons
 import ./reading { Outlines }
@@ -11,10 +11,10 @@ import ./steps { Point }
 pub type Scale = Int where 1 <= it <= 10_000, "has to be a whole number from 1 to 10000"
 
 // Passes the text to `add` a line at a time.
-pub fn write<E>(outlines: Outlines, scale: Scale, add: fn([u8]) fails E) {
+pub fn write<E>(outlines: Outlines, colors: Palette, scale: Scale, add: fn([u8]) fails E) {
   add(opening_line(outlines.shapes.width, outlines.shapes.height, scale))
   for (label, layer) in layers(outlines) {
-    color = palette.default_color(label)
+    :solid(color) = colors.paint(label) else continue
     add("  <g data-label=\"{escaped(label)}\" fill=\"#{color.hex(6)}\">\n")
     for region in layer { add(path_line(outlines, region)) }
     add("  </g>\n")

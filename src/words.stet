@@ -111,6 +111,17 @@ pub fn Words.label(edit self) -> Label {
   fail @expected("one character in quotes, such as 'a'")
 }
 
+// Reads a label that's a word of its own, which `label` doesn't ask.
+pub fn Words.label_word(edit self) -> Label {
+  before = @rest
+  label = @label()
+  if before.get(label.utf8_size() + 2) is some(next) and not blank.has(next) {
+    fail @expected("a space after the label")
+  }
+
+  label
+}
+
 test "words are split at spaces and tabs, except in a label" {
   label = each('a', ' ', '\'', '🟥')
   var words = Words(1, "  first\t'{label}'  12 ")
