@@ -1,12 +1,16 @@
 // Edits traced text as a user might, and compares `fill` with a plain model that paints each
-// region's rings. The program fills by borders, so the two share no code and no method.
+// region's rings. The program fills by borders, so the two share no code and no method. An edit
+// that fills has to give the same grid as SVG.
 import random
 import ./filling
 import ./model
+import ./palette
 import ./picture
 import ./priority
 import ./reading
+import ./svg
 import ./tracing
+import ./viewer
 import ./writing
 
 type Spot = (Int, Int)
@@ -186,6 +190,12 @@ fn check_error(error: filling.Error, canvas: Canvas?) -> Outcome {
   }
 }
 
+fn seen_as_svg(text: Str) -> Text {
+  var output = List<u8>()
+  svg.write(reading.read_outlines(text), palette.Palette {}, 1, line => output.extend(line))
+  viewer.grid_of(output.utf8_lossy())
+}
+
 fn check_edits(seed: u64) -> Set<Outcome> {
   sample = model.random_sample(seed)
   (width, height) = (sample.width(), sample.height())
@@ -209,7 +219,8 @@ fn check_edits(seed: u64) -> Set<Outcome> {
     rng.shuffle(edit lines[1..])
     canvas = painted(lines)
     expected = canvas?.grid()
-    shapes = reading.read(lines.map(line => line.join(" ")).join("\n")) catch _ {
+    edited = lines.map(line => line.join(" ")).join("\n")
+    shapes = reading.read(edited) catch _ {
       expect canvas is none
       outcomes.add(:bad_lines)
       continue
@@ -221,6 +232,7 @@ fn check_edits(seed: u64) -> Set<Outcome> {
     }
 
     expect expected == picture.to_text(cells)
+    expect expected == seen_as_svg(edited)
     outcomes.add(if expected == sample.text() { :unchanged } else { :changed })
   }
 
