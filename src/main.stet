@@ -90,6 +90,18 @@ fn read_palette(given: cli.File?) -> Palette {
 }
 
 fn print_svg(file: cli.FileOrDash?, options: SvgOptions) {
+  // Nothing is printed unless the outlines that were read have passed the checks that `fill` makes.
+  claim never uses Stdout except [io.with_stdout]
+  claim before io.with_stdout(_) {
+    any read_input(_) returned text {
+      any reading.read_outlines(parsed) returned outlines {
+        parsed == text and any filling.fill(shapes) returned _ { shapes == outlines.shapes }
+      }
+    }
+  }
+
+  claim before read_input(_) { read_palette returned _ }
+
   colors = read_palette(options.palette)
   input = read_input(file)
   outlines = reading.read_outlines(input) catch e { fail Failure.invalid_input(e.message()) }

@@ -10,6 +10,9 @@ pub type Paint = solid(Color) | transparent
 pub data Palette { paints: Map<Label, Paint> = Map() }
 
 pub fn parse(text: Str) -> Palette {
+  claim never panics
+  claim terminates
+
   var paints = Map<Label, Paint>()
   for index, line in text.lines() {
     var words = Words(index + 1, line)

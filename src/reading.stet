@@ -26,7 +26,25 @@ type Document {
   claim every ring in @rings { ring.sides.size > 0 and @shapes.labels.has(ring.region) }
 
 // A file's shapes, and each region's rings in the order that they're written.
-pub data Outlines { shapes: Shapes, rings: Map<RegionId, List<Ring>> }
+pub type Outlines { pub readonly shapes: Shapes, pub readonly rings: Map<RegionId, List<Ring>> }
+  claim every border in @shapes.borders { corners.is_unbroken(border.steps) }
+  claim are_closed(@rings, @shapes)
+
+  // Each side of each border is once in the rings of the region that it names, and in no others.
+  claim every region: Number {
+    every side: Side {
+      times_in(@rings.get(region) else [], side)
+        == Int(side.is_in(@shapes.borders) and side.region(@shapes.borders) == region)
+    }
+  }
+
+spec fn are_closed(by_region: Map<RegionId, List<Ring>>, shapes: Shapes) -> Bool {
+  every region, list in by_region {
+    shapes.labels.has(region) and every ring in list { is_ring_of(ring, shapes.borders, region) }
+  }
+}
+
+pub spec fn times_in(list: [Ring], side: Side) -> Int { list.sum(ring => ring.count_of(side)) }
 
 data BorderPlace { index: Size, line: Int }
 
@@ -78,20 +96,49 @@ pub fn read(text: Str) -> Shapes {
 
 // Reads as `read` does, and keeps the rings, which filling has no use for.
 pub fn read_outlines(text: Str) -> Outlines {
+  claim never panics
+  claim terminates
+  claim if read(text) returns shapes { succeeds and result.shapes == shapes }
+  claim if read(text) fails { fails }
+
   document = parse(text)
   document.check_rings()
   by_region = document.rings_by_region()
   Outlines { shapes: take document.shapes, rings: by_region }
 }
 
+// Each use of a side in the written rings is under the region that's on its right.
+spec fn Document.are_grouped(
+  self,
+  written: [WrittenRing],
+  by_region: Map<RegionId, List<Ring>>,
+) -> Bool {
+  every region: Number {
+    every side: Side {
+      is_own = side.is_in(@shapes.borders) and side.region(@shapes.borders) == region
+      times_in(by_region.get(region) else [], side)
+        == if is_own { @times_used(written, side) } else { 0 }
+    }
+  }
+}
+
 fn Document.rings_by_region(self) -> Map<RegionId, List<Ring>> {
+  proved require every ring in @rings { is_ring_of(@sides(ring), @shapes.borders, ring.region) }
+  claim never panics
+  claim terminates
+  claim are_closed(result, @shapes) and @are_grouped(@rings, result)
+
   var by_region = Map<RegionId, List<Ring>>()
-  for ring in @rings {
+  for at, ring in @rings {
+    invariant are_closed(by_region, @shapes) and @are_grouped(@rings[..at], by_region)
+
+    prove every i, written in ring.sides { @sides(ring)[i] == @side(written) }
     sides = ring.sides.map(written => Side {
       border: @border_places[written.number].index,
       is_reversed: written.is_reversed,
     })
 
+    prove sides == @sides(ring)
     by_region.get_or_insert(ring.region, []).push(sides)
   }
 

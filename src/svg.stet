@@ -12,11 +12,15 @@ pub type Scale = Int where 1 <= it <= 10_000, "has to be a whole number from 1 t
 
 // Passes the text to `add` a line at a time.
 pub fn write<E>(outlines: Outlines, colors: Palette, scale: Scale, add: fn([u8]) fails E) {
+  claim never panics
+
   add(opening_line(outlines.shapes.width, outlines.shapes.height, scale))
-  for (label, layer) in layers(outlines) {
+  order = drawing_order(outlines)
+  for layer in order.chunks_by(((label, _)) => label) {
+    (label, _) = layer[0]
     :solid(color) = colors.paint(label) else continue
     add("  <g data-label=\"{escaped(label)}\" fill=\"#{color.hex(6)}\">\n")
-    for region in layer { add(path_line(outlines, region)) }
+    for (_, region) in layer { add(path_line(outlines, region)) }
     add("  </g>\n")
   }
 
@@ -28,10 +32,18 @@ fn opening_line(width: Coordinate, height: Coordinate, scale: Scale) -> Text {
     + "viewBox=\"0 0 {width} {height}\" shape-rendering=\"crispEdges\">\n"
 }
 
-// Returns each label with its regions. Both are sorted, so the order of a file's lines is lost.
-fn layers(outlines: Outlines) -> List<(Label, List<RegionId>)> {
-  by_label = outlines.rings.keys().sorted().group_by(region => outlines.shapes.labels[region])
-  by_label.keys().sorted().map(label => (label, by_label[label]))
+// Returns each region once, after its label. They're sorted, so the order of a file's lines is
+// lost.
+fn drawing_order(outlines: Outlines) -> List<(Label, RegionId)> {
+  claim never panics
+  claim terminates
+  claim result.is_sorted() and result.size == outlines.rings.size
+  claim every region, _ in outlines.rings { result.has((outlines.shapes.labels[region], region)) }
+  claim every entry in result {
+    outlines.rings.has(entry.1) and outlines.shapes.labels.get(entry.1) == entry.0
+  }
+
+  outlines.rings.keys().map(region => (outlines.shapes.labels[region], region)).sorted()
 }
 
 // std's Html won't do here: it would escape an apostrophe, and turn both of the characters that XML
@@ -47,6 +59,10 @@ table escaped(label: Label) -> Text {
 }
 
 fn path_line(outlines: Outlines, region: RegionId) -> Text {
+  proved require outlines.rings.has(region)
+  claim never panics
+  claim terminates
+
   var line = "    <path id=\"region-{region}\" d=\""
   for index, ring in outlines.rings[region] {
     if index > 0 { line.push(' ') }
