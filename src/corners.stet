@@ -17,10 +17,12 @@ pub spec fn is_unbroken(path: [Step]) -> Bool {
   path.size > 0 and every at in 1..path.size { path[at].start() == path[at - 1].end() }
 }
 
-spec fn distance(from: Point, to: Point) -> Int { (to.x - from.x).abs() + (to.y - from.y).abs() }
+pub spec fn distance(from: Point, to: Point) -> Int {
+  (to.x - from.x).abs() + (to.y - from.y).abs()
+}
 
 // The path is the straight line between two points.
-spec fn runs_straight(path: [Step], from: Point, to: Point) -> Bool {
+pub spec fn runs_straight(path: [Step], from: Point, to: Point) -> Bool {
   (from.x == to.x or from.y == to.y)
     and path.size == distance(from, to)
     and every at, step in path {
@@ -57,6 +59,12 @@ pub spec fn fits(point: Point, width: Int, height: Int) -> Bool {
 // Returns the path's two ends, and each point between them where it turns.
 pub fn of_path(path: [Step]) -> List<Point> {
   claim if is_unbroken(path) { joins(path, result) and has_no_slant(result) }
+  claim if path.size > 0 {
+    result.size >= 2
+      and result[0] == path[0].start()
+      and result[result.size - 1] == path[path.size - 1].end()
+  }
+
   claim every point in result {
     any step in path { point == step.start() or point == step.end() }
   }

@@ -1,5 +1,5 @@
 // How many times a path goes around a cell. Only claims use this.
-import ./corners { is_unbroken }
+import ./corners { is_unbroken, joins, runs_straight }
 import ./grid { Cell }
 import ./steps { Point, Step }
 
@@ -39,4 +39,44 @@ pub proof fn path_jumps(path: [Step], across: Step) {
 
   step_jumps(path[path.size - 1], across)
   if path.size > 1 { path_jumps(path[..path.size - 1], across) }
+}
+
+// The same count for a straight line, and then for the lines from each point to the next.
+spec fn of_line(from: Point, to: Point, cell: Cell) -> Int {
+  if from.x > cell.x { Int(from.y <= cell.y) - Int(to.y <= cell.y) } else { 0 }
+}
+
+pub spec fn of_points(points: [Point], cell: Cell) -> Int {
+  if points.size <= 1 { return 0 }
+
+  last = points.size - 1
+  of_points(points[..last], cell) + of_line(points[last - 1], points[last], cell)
+}
+
+proof fn line_agrees(path: [Step], from: Point, to: Point, cell: Cell) {
+  require runs_straight(path, from, to)
+  decreases path.size
+
+  claim of_path(path, cell) == of_line(from, to, cell)
+
+  if path.last() is some(last) { line_agrees(path[..path.size - 1], from, last.start(), cell) }
+}
+
+// A path's corners go around the same cells as its steps.
+pub proof fn corners_agree(path: [Step], points: [Point], cell: Cell) {
+  require joins(path, points)
+  decreases points.size
+
+  claim of_points(points, cell) == of_path(path, cell)
+
+  if points.size > 1 {
+    (from, to) = (points[points.size - 2], points[points.size - 1])
+    turn = path.size - corners.distance(from, to)
+    line_agrees(path[turn..], from, to, cell)
+    corners_agree(path[..turn], points[..points.size - 1], cell)
+  }
+}
+
+pub proof fn reversing_negates(path: [Step], cell: Cell) {
+  claim of_path(path.reversed().map(step => step.reversed()), cell) == -of_path(path, cell)
 }
