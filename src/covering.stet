@@ -63,9 +63,7 @@ proof fn rings_enclose(outlines: Outlines, map: RegionMap, region: RegionId, cel
   claim times_around(own, list, cell) == Int(region_at(map, cell) == region)
 
   if cell.x == map.width {
-    prove every side: Side { side.winding(list, cell) == 0 } by {
-      is_zero_beyond(list, map, side, cell)
-    }
+    prove every side: Side { side.winding(list, cell) == 0 }
   } else {
     down = Step { x: Coordinate(cell.x + 1), y: Coordinate(cell.y), heading: :south }
     rings_enclose(outlines, map, region, down.left_cell())
@@ -78,16 +76,6 @@ proof fn rings_enclose(outlines: Outlines, map: RegionMap, region: RegionId, cel
     }
 
     rings_jump(own, list, along, cell, down.left_cell())
-  }
-}
-
-proof fn is_zero_beyond(list: [Border], map: RegionMap, side: Side, cell: Cell) {
-  require describes(list, map), cell.x >= map.width
-  claim side.winding(list, cell) == 0
-
-  unfold side.winding(list, cell)
-  if side.is_in(list) {
-    prove every step in list[side.border].steps { step.x <= map.width }
   }
 }
 

@@ -79,7 +79,6 @@ fn steps_along(side: Side, list: [Border]) -> List<Step> {
   claim terminates
   claim leads(result, side, side, list)
   claim every cell: Cell { winding.of_path(result, cell) == side.winding(list, cell) } by {
-    unfold side.winding(list, cell)
     winding.reversing_negates(list[side.border].steps, cell)
   }
 
