@@ -111,7 +111,7 @@ pub fn Words.label(edit self) -> Label {
   fail @expected("one character in quotes, such as 'a'")
 }
 
-// Reads a label that's a word of its own, which `label` doesn't ask.
+// Reads a label as `label` does, but refuses a word that follows it with no blank between them.
 pub fn Words.label_word(edit self) -> Label {
   before = @rest
   label = @label()
