@@ -1,16 +1,18 @@
 # Pixel Outline Tracer
 
-Turns a text grid of labeled cells into nested outlines along the cell edges, and fills outlines
-back into a grid. Each shared border is stored once, so moving it changes the shapes on both sides.
+Turns a text grid of labeled cells into nested outlines along the cell edges, fills outlines back
+into a grid, and draws them as SVG. Each shared border is stored once, so moving it changes the
+shapes on both sides.
 
 Build it with `stet build -o outline`.
 
-    outline trace [FILE] [--priority LABELS]    print the outlines of a grid
-    outline fill [FILE]                         print the grid that some outlines describe
+    outline trace [FILE] [--priority LABELS]           print the outlines of a grid
+    outline fill [FILE]                                print the grid that some outlines describe
+    outline svg [FILE] [--palette FILE] [--scale N]    draw some outlines as SVG
 
-Both read standard input if FILE is missing or `-`. The exit code is 1 for invalid input, 2 for a
-wrong option or a file that can't be read, and 3 if the output couldn't be written. A closed pipe,
-as with `| head`, ends it quietly with 141.
+Each reads standard input if FILE is missing or `-`. The exit code is 1 for invalid input, 2 for a
+wrong option, a bad palette or a file that can't be read, and 3 if the output couldn't be written.
+A closed pipe, as with `| head`, ends it quietly with 141.
 
 ## Tracing
 A grid has a line for each row, and a cell is one Unicode code point. So combining accents, flags
@@ -57,13 +59,40 @@ indents, so leave them as they are. It goes by a ring's direction, and doesn't c
     ..#..
     .....
 
-Both commands hold the whole grid in memory. At 2,000 by 2,000 cells, a picture with large shapes
-takes under a second and 80 MB, and pure noise about 10 seconds and 1.6 GB. Nothing caps that, and
-a few lines of outlines can describe a huge grid, so give `fill` a memory limit if you don't trust
-its input.
+## From a grid to an SVG
+`svg` takes the outline files that `fill` does, traced or edited, and refuses the rest in the same
+words.
+
+    $ printf "'.' none\n'#' #000000\n'o' #ffcc00\n" > colors.txt
+    $ ./outline trace diamond.txt --priority '#' | ./outline svg --palette colors.txt
+    <svg xmlns="http://www.w3.org/2000/svg" width="50" height="50" viewBox="0 0 5 5" shape-rendering="crispEdges">
+      <g data-label="#" fill="#000000">
+        <path id="region-2" d="M2 1H3V2H4V3H3V4H2V3H1V2H2Z M2 2V3H3V2Z"/>
+      </g>
+      <g data-label="o" fill="#ffcc00">
+        <path id="region-3" d="M2 2H3V3H2Z"/>
+      </g>
+    </svg>
+
+- Each label is a group, in order of code point, and each of its regions is a path, in order of
+  number. The regions and their numbers are the file's own.
+- `--scale` is how many pixels wide a cell is: a whole number from 1 to 10000, and 10 by default.
+  It only changes `width` and `height`.
+- A **palette** has a line for each label, quoted as in an outline file, then spaces and a color. A
+  color is `#` and six hex digits, or `none`, which leaves that label out.
+- Without a palette color, 🟥 is #ff0000, 🟧 #ff8000, 🟨 #ffff00, 🟩 #00a000, 🟦 #0000ff, 🟪 #800080,
+  🟫 #804000, ⬛ #000000 and ⬜ #ffffff. Any other label's color is the last six hex digits of its
+  code point times 0x9E3779, so it's the same in every frame of an animation.
+
+## Time and memory
+All three commands hold the whole grid in memory. At 2,000 by 2,000 cells, a picture with large
+shapes takes under a second and 80 MB, and pure noise about 10 seconds and 1.6 GB. Nothing caps
+that, and a few lines of outlines can describe a huge grid, so give `fill` and `svg` a memory limit
+if you don't trust their input.
 
 ## What's proved, and what's tested
-The proofs hold for every grid, priority list and outline file, as long as memory doesn't run out.
+The proofs hold for every grid, priority list, outline file and palette, as long as memory doesn't
+run out.
 
 **Tracing**
 - Filling the traced borders gives back the grid, cell for cell.
@@ -96,21 +125,34 @@ The proofs hold for every grid, priority list and outline file, as long as memor
   exactly the edges between regions, each stored once and naming both.
 - The command prints nothing unless both checks pass, and what it prints is the text of that grid.
 
+**Drawing**
+- `svg` reads just the files that `fill` reads, as the same shapes. It prints nothing unless those
+  shapes have filled.
+- In any file that fills, one region's rings go once around each cell, and no other region's go
+  around it. That region has the label that `fill` gives the cell.
+- The points worked out for a ring go around the same cells as the ring, in the same direction.
+  They're joined by horizontal and vertical lines, and start and end at the leftmost of the topmost.
+- The regions are put in order of label and then of number, each once.
+
 **No crashes**
-- Neither command panics, on any input. That takes the system's input and output on trust.
-- Tracing, reading outlines and filling always finish.
+- No command panics, on any input. That takes the system's input and output on trust.
+- Tracing, reading outlines, reading a palette and filling always finish.
 
 The proofs stop short of the whole text, so these are only tested:
 - Reading and printing a grid, and which labels and priority lists are refused.
 - Printing and parsing the `size` and `region` lines, with their indents, and joining and splitting
-  a file's lines. Random grids go through both commands and back.
+  a file's lines. Random grids go through `trace` and `fill`.
 - That a border has no needless points, and that siblings print in order.
 - Where a region's borders are divided into rings: that each hole has a ring of its own, and that a
   region that only touches itself at a junction has no hole there.
-- That filling by the borders is the same as filling by the rings. Random edits are compared with a
-  model that paints the rings.
-- The wording of errors, the places that they name, and the exit codes. The same model checks the
-  cell that's named for a gap or an overlap.
+- The SVG's text: its groups, its colors, and how a path's points are spelled. A plain viewer paints
+  it for every 3 by 3 grid of three labels, and for random grids and edits.
+- That a path has its rings as written, with points only where they turn, and that reordering a
+  file's lines doesn't change the SVG.
+- That the SVG is well-formed XML. The spelling of every possible label is checked.
+- Which palettes and scales are refused, and that `svg` refuses a file in the same words as `fill`.
+- The wording of errors, the places that they name, and the exit codes. Random edits are compared
+  with a model that paints the rings, which checks the cell that's named for a gap or an overlap.
 - That an outline file from before corners of three labels could connect fills to the same grid.
 - That borders which repeat edges can't make `fill` use more memory than the grid and the file need.
 - That a long priority list doesn't slow tracing down.
