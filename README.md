@@ -151,8 +151,10 @@ The proofs stop short of the whole text, so these are only tested:
   file's lines doesn't change the SVG.
 - That the SVG is well-formed XML. The spelling of every possible label is checked.
 - Which palettes and scales are refused, and that `svg` refuses a file in the same words as `fill`.
-- The wording of errors, the places that they name, and the exit codes. Random edits are compared
-  with a model that paints the rings, which checks the cell that's named for a gap or an overlap.
+- That `fill` refuses an edit only for a fault that its rings have. Random edits are compared with a
+  model that paints the rings.
+- The wording of errors, the places that they name, and the exit codes. The same model checks the
+  cell that's named for a gap or an overlap.
 - That an outline file from before corners of three labels could connect fills to the same grid.
 - That borders which repeat edges can't make `fill` use more memory than the grid and the file need.
 - That a long priority list doesn't slow tracing down.
