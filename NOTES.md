@@ -1,7 +1,8 @@
 # Notes
 
 ## Open questions about the spec
-None.
+- Rings that are worked out come "in the order of their first borders". Is that by number, or by
+  place in the file? I went by number, since going by place would break rule 11.
 
 ## Rules that must always hold
 1. Filling the outlines gives me my grid back, cell for cell.
@@ -19,6 +20,8 @@ None.
    label's color, or by no path if that color is `none`.
 10. The SVG is well-formed XML, whatever the labels are.
 11. Reordering an outline file's borders and regions never changes the SVG.
+12. Leaving out the rings of any regions, in a file that fills, never changes its grid.
+13. A file with all of its rings written gives the same output as before they could be left out.
 
 ## Other rules
 - A listed label beats an unlisted one. The list may name labels that the grid lacks, but none twice.
@@ -40,13 +43,21 @@ None.
 - The tree is shown by indents, however deep it is, so the output can grow faster than the grid.
 - Regions are numbered in the reading order of their first cells, and siblings print in that order.
 - In an outline file, `size` comes first, blank lines are skipped, and `area` may be left out.
+- A region's line may stop after its label or its area. Its rings are then joined from the borders
+  that name it. A line that goes on needs `outer` and all of its rings, so `hole` alone is refused.
+- A joined ring starts with the region's lowest-numbered border that's left, takes the lowest that's
+  left wherever it has a choice, and ends as soon as it's back at its start. So where a region
+  touches itself, its rings may be divided differently from those that `trace` prints.
+- A region without rings is refused on its own line, if its borders don't join up or none names it.
+  Faults in written rings are reported first.
 - `fill` doesn't ask that edited outlines be what `trace` would print: a region may be in pieces, and
   neighbors may share a label.
 - `fill` goes by a ring's direction, and doesn't check the words `outer` and `hole`.
 - An edge that's drawn twice is reported on the later of its lines, which may not be the edited one.
 - `svg` takes time and memory of the same order as `fill`.
 - In the SVG, a ring starts at the leftmost of its topmost points, keeps its direction, and has a
-  point only where it turns. `Z` draws its last side. A path has its rings in the order written.
+  point only where it turns. `Z` draws its last side. A path has its rings in the order written,
+  or if they were left out, in the order of their lowest border numbers.
 - Labels that share a color still get a group each, and neighbors that share a label a path each.
 - In `data-label`, `&`, `<`, `>` and `"` are written as entities, and `'` as it is. XML can't hold
   U+FFFE or U+FFFF, so those are spelled `U+FFFE` and `U+FFFF`.
