@@ -560,3 +560,94 @@ test "a bad palette is reported by name and line, before the outlines are checke
     expect run_command("svg --palette -", input: outlines).exit_code == 2
   })
 }
+
+const dot_without_rings = """
+  size 3 3
+  border 1 left outside right 1 points 0,0 3,0 3,3 0,3 0,0
+  border 2 left 1 right 2 points 1,1 2,1 2,2 1,2 1,1
+  region 1 '.'
+  region 2 '#' area 1
+
+  """
+
+test "a region's line may stop after its label or its area" with scenarios {
+  expect_output("fill", dot_without_rings, "...\n.#.\n...\n")
+}
+
+test "a file may mix regions with and without rings" with scenarios {
+  outlines = """
+    size 4 2
+
+    border 1 left outside right 2 points 2,0 4,0 4,1
+    border 2 left 2 right 1 points 2,0 2,1
+    border 3 left 1 right outside points 2,0 0,0 0,2 2,2
+    border 4 left 2 right 3 points 2,1 4,1
+    border 5 left 3 right 1 points 2,1 2,2
+    border 6 left outside right 3 points 4,1 4,2 2,2
+
+    region 1 'a' area 4
+    region 2 'b' area 2 outer +1 -4 -2
+      region 3 ' '
+
+    """
+  drawing = """
+      <g data-label=" " fill="#c6ef20">
+        <path id="region-3" d="M2 1H4V2H2Z"/>
+      </g>
+      <g data-label="a" fill="#f304d9">
+        <path id="region-1" d="M0 0H2V2H0Z"/>
+      </g>
+      <g data-label="b" fill="#913c52">
+        <path id="region-2" d="M2 0H4V1H2Z"/>
+      </g>
+    </svg>
+
+    """
+  with_tool(() => {
+    expect run_command("fill", input: outlines) == CommandResult { stdout: "aabb\naa  \n" }
+    expect run_command("svg", input: outlines) == CommandResult { stdout: svg_tag(4, 2) + drawing }
+  })
+}
+
+test "holes and separate pieces get rings, in the order of their borders' numbers" with scenarios {
+  sea = "border 1 left outside right 1 points 0,0 5,0 5,3 0,3 0,0"
+  west = "border 2 left 1 right 2 points 1,1 2,1 2,2 1,2 1,1"
+  east = "border 3 left 2 right 1 points 3,1 3,2 4,2 4,1 3,1"
+  lines = each("{sea}\n{west}\n{east}", "{east}\n{west}\n{sea}")
+  drawing = """
+      <g data-label="." fill="#6df7be">
+        <path id="region-1" d="M0 0H5V3H0Z M1 1V2H2V1Z M3 1V2H4V1Z"/>
+      </g>
+      <g data-label="o" fill="#9a0d77">
+        <path id="region-2" d="M1 1H2V2H1Z M3 1H4V2H3Z"/>
+      </g>
+    </svg>
+
+    """
+  expect_output("svg", "size 5 3\n{lines}\nregion 1 '.'\nregion 2 'o'\n", svg_tag(5, 3) + drawing)
+}
+
+test "faults are still found when rings are left out" with scenarios {
+  (input, problem) = each(
+    (
+      "size 2 1\nborder 1 left outside right 1 points 0,0 2,0 2,1 0,1\nregion 1 'a'\n",
+      "line 3: region 1's borders don't join up: "
+        + "border 1 leads to 0,1, and none is left to go on along",
+    ),
+    (dot_without_rings + "region 3 'x'\n", "line 6: no border names region 3"),
+    (
+      dot_without_rings.replace("'.'", "'.' outer +1"),
+      "line 3: border 2 names region 1, but isn't in any ring of that region",
+    ),
+    (with_a_gap.replace(" outer +1", ""), "cell 1,0 is in no region"),
+    (
+      dot_without_rings.replace("right 2", "right 1").replace("region 2 '#' area 1", ""),
+      "the edge from 1,1 to 2,1 has the same region on both sides",
+    ),
+  )
+  with_tool(() => {
+    for command in ["fill", "svg"] {
+      expect run_command(command, input: input) == refusal(1, problem)
+    }
+  })
+}

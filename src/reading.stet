@@ -1,9 +1,10 @@
 // Reads the text that `writing` makes, which someone may have edited since. Borders and regions can
 // then have any numbers and come in any order. Areas and indents follow from the shapes, so they're
-// ignored, and an edit needn't keep them up to date.
+// ignored, and an edit needn't keep them up to date. A region's rings can be left out too.
 import ./borders { Border, times_stored }
 import ./corners
 import ./grid { Coordinate }
+import ./joining
 import ./picture { Label }
 import ./regions { RegionId, outside, region_name }
 import ./rings { Ring, Side, SideSet, is_ring_of }
@@ -19,13 +20,14 @@ type Document {
   shapes: Shapes,
   border_places: Map<Number, BorderPlace> = Map(),
   rings: List<WrittenRing> = [],
+  ringless: Map<RegionId, Int> = Map(),  // the line of each region that leaves out its rings
 }
   claim every border in @shapes.borders { corners.is_unbroken(border.steps) }
   claim @border_places.size == @shapes.borders.size
   claim every index, entry in @border_places.entry_list() { entry.value.index == index }
   claim every ring in @rings { ring.sides.size > 0 and @shapes.labels.has(ring.region) }
 
-// A file's shapes, and each region's rings in the order that they're written.
+// A file's shapes, and each region's rings in the order that they're written or joined.
 pub type Outlines { pub readonly shapes: Shapes, pub readonly rings: Map<RegionId, List<Ring>> }
   claim every border in @shapes.borders { corners.is_unbroken(border.steps) }
   claim are_closed(@rings, @shapes)
@@ -91,6 +93,7 @@ pub fn read(text: Str) -> Shapes {
 
   document = parse(text)
   document.check_rings()
+  _ = document.joined_rings()
   document.shapes
 }
 
@@ -103,7 +106,8 @@ pub fn read_outlines(text: Str) -> Outlines {
 
   document = parse(text)
   document.check_rings()
-  by_region = document.rings_by_region()
+  var by_region = document.joined_rings()
+  document.add_written_rings(edit by_region)
   Outlines { shapes: take document.shapes, rings: by_region }
 }
 
@@ -122,13 +126,12 @@ spec fn Document.are_grouped(
   }
 }
 
-fn Document.rings_by_region(self) -> Map<RegionId, List<Ring>> {
+fn Document.add_written_rings(self, edit by_region: Map<RegionId, List<Ring>>) {
   proved require every ring in @rings { is_ring_of(@sides(ring), @shapes.borders, ring.region) }
   claim never panics
   claim terminates
-  claim are_closed(result, @shapes) and @are_grouped(@rings, result)
+  claim are_closed(by_region, @shapes) and @are_grouped(@rings, by_region)
 
-  var by_region = Map<RegionId, List<Ring>>()
   for at, ring in @rings {
     invariant are_closed(by_region, @shapes) and @are_grouped(@rings[..at], by_region)
 
@@ -141,9 +144,48 @@ fn Document.rings_by_region(self) -> Map<RegionId, List<Ring>> {
     prove sides == @sides(ring)
     by_region.get_or_insert(ring.region, []).push(sides)
   }
+}
+
+// Returns the rings of each region that leaves them out.
+fn Document.joined_rings(self) -> Map<RegionId, List<Ring>> {
+  var by_region = Map<RegionId, List<Ring>>()
+  if @ringless.is_empty() { return by_region }
+
+  for region, sides in take @ringless_sides() { by_region[region] = @join(region, sides) }
 
   by_region
 }
+
+// Returns the sides of each region that leaves out its rings.
+fn Document.ringless_sides(self) -> Map<RegionId, List<Side>> {
+  var by_region = Map<RegionId, List<Side>>()
+  for region, _ in @ringless { by_region[region] = [] }
+
+  for border in 0..@shapes.borders.size {
+    for is_reversed in [false, true] {
+      side = Side { border, is_reversed }
+      if edit by_region.get(side.region(@shapes.borders)) is some(sides) { sides.push(side) }
+    }
+  }
+
+  by_region
+}
+
+fn Document.join(self, region: RegionId, take sides: List<Side>) -> List<Ring> {
+  if sides.is_empty() {
+    fail Error { line: @ringless[region], problem: "no border names region {region}" }
+  }
+
+  // Going by number, and not by line, means that reordering a file doesn't change its rings.
+  sides.sort_by(side => @number_of(side))
+  joining.join(sides, @shapes.borders) catch dead_end {
+    problem = "region {region}'s borders don't join up: border {@number_of(dead_end.side)} "
+      + "leads to {dead_end.point}, and none is left to go on along"
+    fail Error { line: @ringless[region], problem }
+  }
+}
+
+fn Document.number_of(self, side: Side) -> Number { @border_places.key_at(side.border) }
 
 fn parse(text: Str) -> Document {
   claim never panics
@@ -309,6 +351,10 @@ fn Document.read_region(edit self, edit words: Words) {
 
   @shapes.labels[region] = words.label()
   if words.skip_if("area") { _ = words.read("an area", parse_whole) }
+  if words.is_empty() {
+    @ringless[region] = words.line
+    return
+  }
 
   words.keyword("outer")
   @rings.push(read_ring(edit words, region))
@@ -405,7 +451,7 @@ fn Document.check_all_used(self, used: SideSet) {
     for is_reversed in [false, true] {
       side = Side { border: place.index, is_reversed }
       region = side.region(@shapes.borders)
-      if region != outside and not used.has(side) {
+      if region != outside and not used.has(side) and not @ringless.has(region) {
         problem = "border {number} names region {region}, but isn't in any ring of that region"
         fail Error { line: place.line, problem }
       }

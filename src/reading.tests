@@ -48,6 +48,8 @@ test "what doesn't change the shapes is free to differ" {
     ("'b' area 1", "'b'"),
     ("2,0 2,1", "2,0 2,0 2,1"),
     ("-3 +2", "+2 -3"),
+    (" outer -3 +2", ""),
+    ("area 1 outer +1 -2", " \t\r\n"),
   )
   expect read(halves.replace(before, after)) == read(halves)
 }
@@ -92,6 +94,24 @@ test "a region's rings are closed, and have each of its borders once" {
   expect problem("-3 +2", "-3") == "line 5: the ring is open: -3 ends at 1,0, but -3 starts at 1,1"
   expect problem("\nregion 2 'b' area 1 outer +1 -2", "")
     == "line 2: border 1 names region 2, but isn't in any ring of that region"
+}
+
+test "a region's line has all of its rings or none" {
+  expect problem("outer -3 +2", "hole -3 +2") == `line 5: expected "outer", but found "hole"`
+  expect problem("outer -3 +2", "-3 +2") == `line 5: expected "outer", but found "-3"`
+  expect problem("area 1 outer -3 +2", "area")
+    == "line 5: expected an area, but found the end of the line"
+  expect problem("'a' area 1 outer -3 +2", "'a'\nregion 1 'a' outer -3 +2")
+    == "line 6: there's already a region 1"
+
+  // Another region's ring can't have the sides of one that leaves its rings out.
+  expect problem(" outer -3 +2\nregion 2 'b' area 1 outer", "\nregion 2 'b' outer -3 +2 hole")
+    == "line 6: -3 has region 1 on its right"
+}
+
+test "a dead end is where a border ends as it's walked with the region on the right" {
+  reversed = "size 2 1\n\nregion 4 'a'\nborder 9 left 4 right outside points 0,0 0,1 2,1 2,0"
+  expect read(reversed) fails Error { line: 3, problem } and problem.contains("9 leads to 0,0,")
 }
 
 // The test fails if reading and filling the text take more than 16 MB.
