@@ -1,6 +1,6 @@
 // Edits traced text as a user might, and compares `fill` with a plain model that paints each
 // region's rings. The program fills by borders, so the two share no code and no method. An edit
-// that fills has to give the same grid as SVG.
+// that fills has to give the same grid as SVG. Each edit is tried again with some rings left out.
 import random
 import ./filling
 import ./model
@@ -54,6 +54,40 @@ fn rings_of(words: [Text], borders: Map<Int, List<Spot>>) -> List<List<Spot>>? {
   if rings.all(ring => ring.first() == ring.last()) { rings } else { none }
 }
 
+// Returns the points along each border that names the region, with the region on the right.
+fn paths_beside(region: Str, lines: [List<Text>]) -> List<List<Spot>> {
+  var paths = List<List<Spot>>()
+  for line in lines.filter(line => line[0] == "border") {
+    if line[5] == region { paths.push(spots_of(line)) }
+    if line[3] == region { paths.push(spots_of(line).reversed()) }
+  }
+
+  paths
+}
+
+fn spots_of(border_line: [Text]) -> List<Spot> {
+  spots_along(border_line[7..].map(word => spot(word)))
+}
+
+// Returns each point where more of the paths end than start.
+fn dead_ends(paths: [List<Spot>]) -> List<Spot> {
+  ends = paths.map(path => path[path.size - 1])
+  ends.filter(end => ends.count(other => other == end) > paths.count(path => path[0] == end))
+}
+
+// Returns the paths around a region, or none if they're open. Without rings they aren't joined
+// here, since they paint the same however that's done.
+fn paths_around(
+  line: [Text],
+  lines: [List<Text>],
+  borders: Map<Int, List<Spot>>,
+) -> List<List<Spot>>? {
+  if line.size > 5 { return rings_of(line[5..], borders) }
+
+  paths = paths_beside(line[1], lines)
+  if dead_ends(paths).is_empty() { paths } else { none }
+}
+
 // A region's rings go around a cell `count` times, which isn't 0.
 data Paint { region: Int, label: u8, count: Int }
 
@@ -81,7 +115,7 @@ fn painted(lines: [List<Text>]) -> Canvas? {
   (width, height) = (number(lines[0][1]), number(lines[0][2]))
   var borders = Map<Int, List<Spot>>(), edges = Set<(Spot, Spot)>()
   for line in lines.filter(line => line[0] == "border") {
-    spots = spots_along(line[7..].map(word => spot(word)))
+    spots = spots_of(line)
     for at in 1..spots.size {
       edge = if spots[at - 1] < spots[at] {
         (spots[at - 1], spots[at])
@@ -101,7 +135,7 @@ fn painted(lines: [List<Text>]) -> Canvas? {
     // A ring that goes down adds a coat to each cell on its west, and one that goes up takes it
     // off.
     var coats = List.filled(height, List.filled(width, 0))
-    for ring in try rings_of(line[5..], borders) {
+    for ring in try paths_around(line, lines, borders) {
       for at in 1..ring.size {
         ((x, y), (_, next_y)) = (ring[at - 1], ring[at])
         if y != next_y {
@@ -167,7 +201,7 @@ fn two_odd_lines(extent: Int, edit rng: random.Rng) -> (Int, Int) {
 
 fn words_of(line: Str) -> List<Text> { line.words().map(word => "{word}") }
 
-type Outcome = unchanged | changed | bad_lines | gap | conflict
+type Outcome = unchanged | changed | bad_lines | dead_end | gap | conflict
 
 // Checks that what the error says of a cell is so, and that the fault is there or next to it.
 fn check_error(error: filling.Error, canvas: Canvas?) -> Outcome {
@@ -196,6 +230,39 @@ fn seen_as_svg(text: Str) -> Text {
   viewer.grid_of(output.utf8_lossy())
 }
 
+fn text_of(lines: [List<Text>]) -> Text { lines.map(line => line.join(" ")).join("\n") }
+fn filled(lines: [List<Text>]) -> picture.Picture { filling.fill(reading.read(text_of(lines))) }
+
+// Cuts every region's line short, or about a half or a third of them.
+fn leave_out_rings(edit lines: List<List<Text>>, edit rng: random.Rng) {
+  odds = 1 + rng.below(3)
+  for edit line in lines {
+    if line[0] == "region" and rng.below(odds) == 0 { line.truncate(3 + 2 * rng.below(2)) }
+  }
+}
+
+// Checks that the line is a region's without rings, and that the message names a dead end of it.
+fn check_dead_end(line: [Text], problem: Str, lines: [List<Text>]) {
+  expect line[0] == "region" and line.size <= 5
+  expect dead_ends(paths_beside(line[1], lines)).any(((x, y)) => problem.contains(" to {x},{y}, "))
+}
+
+fn check_edit(lines: [List<Text>], unedited: Str) -> Outcome {
+  canvas = painted(lines)
+  expected = canvas?.grid()
+  shapes = reading.read(text_of(lines)) catch e {
+    expect canvas is none
+    if not e.problem.contains("don't join up") { return :bad_lines }
+    check_dead_end(lines[e.line - 1], e.problem, lines)
+    return :dead_end
+  }
+
+  cells = filling.fill(shapes) catch e { return check_error(e, canvas) }
+  expect expected == picture.to_text(cells)
+  expect expected == seen_as_svg(text_of(lines))
+  if expected == unedited { :unchanged } else { :changed }
+}
+
 fn check_edits(seed: u64) -> Set<Outcome> {
   sample = model.random_sample(seed)
   (width, height) = (sample.width(), sample.height())
@@ -217,23 +284,13 @@ fn check_edits(seed: u64) -> Set<Outcome> {
     }
 
     rng.shuffle(edit lines[1..])
-    canvas = painted(lines)
-    expected = canvas?.grid()
-    edited = lines.map(line => line.join(" ")).join("\n")
-    shapes = reading.read(edited) catch _ {
-      expect canvas is none
-      outcomes.add(:bad_lines)
-      continue
-    }
+    outcome = check_edit(lines, sample.text())
+    outcomes.add(outcome)
 
-    cells = filling.fill(shapes) catch e {
-      outcomes.add(check_error(e, canvas))
-      continue
-    }
-
-    expect expected == picture.to_text(cells)
-    expect expected == seen_as_svg(edited)
-    outcomes.add(if expected == sample.text() { :unchanged } else { :changed })
+    var shorter = copy lines
+    leave_out_rings(edit shorter, edit rng)
+    outcomes.add(check_edit(shorter, sample.text()))
+    if outcome is :unchanged | :changed { expect filled(shorter) == filled(lines) }
   }
 
   outcomes

@@ -45,6 +45,28 @@ test "the order of a file's borders and regions doesn't change the SVG" (seed: u
   expect drawn(lines.join("\n")) == drawn(outlines)
 }
 
+fn without_rings(outlines: Str) -> Text {
+  outlines.lines().map(line => line.cut_text(" outer ").0).join("\n")
+}
+
+test "the SVG shows every 3 by 3 grid of three labels without its rings" {
+  model.each_sample(3, 3, "abc", "b", sample => {
+    outlines = without_rings(traced(sample.text(), sample.priority))
+    expect viewer.grid_of(drawn(outlines)) == sample.text()
+  })
+}
+
+test "without rings, the same paths cover each cell, whatever the file's order" (seed: u64) {
+  sample = model.random_sample(seed)
+  outlines = traced(sample.text(), sample.priority)
+  ringless = without_rings(outlines)
+  expect viewer.view(drawn(ringless)) == viewer.view(drawn(outlines))
+
+  var lines = ringless.lines(), rng = random.new(seed)
+  rng.shuffle(edit lines[1..])
+  expect drawn(lines.join("\n")) == drawn(ringless)
+}
+
 test "groups are in order of code point, and their paths in order of number" (seed: u64) {
   sample = model.random_sample(seed)
   var order = List<(Text, Int)>(), labels = List<Text>()
