@@ -1,0 +1,31 @@
+#!/bin/sh
+# Fills and draws large outlines without their rings, with the built program, $PROGRAM. Searching
+# through a region's borders, or through the file's for each region, would take many minutes.
+set -eu
+
+# Takes a name, a width, a height and an awk expression for the cell at x,y.
+refill() {
+  awk -v w="$2" -v h="$3" 'BEGIN {
+    srand(1)
+    for (y = 0; y < h; y++) {
+      for (x = 0; x < w; x++) printf "%d", ('"$4"')
+      print ""
+    }
+  }' > "$1"
+  "$PROGRAM" trace "$1" > outlines
+
+  # The lines are reversed, so that the borders aren't in order of number.
+  { head -n 1 outlines; sed '1d; s/ outer .*//' outlines | tac; } > ringless
+  timeout 60 "$PROGRAM" fill ringless | cmp - "$1"
+}
+
+# Takes the same, for a grid whose borders can be joined in only one way.
+redraw() {
+  refill "$@"
+  "$PROGRAM" svg outlines > drawing
+  timeout 60 "$PROGRAM" svg ringless | cmp - drawing
+}
+
+refill many_regions 700 700 'int(rand() * 4)'
+redraw many_holes 1001 1001 'x % 2 * (y % 2)'
+redraw long_ring 300000 2 'y * (1 + x % 2)'
