@@ -5,9 +5,9 @@ import ./borders { Border, describes, divides, left_of, right_of, times_stored }
 import ./corners { is_unbroken, times_along }
 import ./filling
 import ./grid { Cell, Coordinate }
-import ./reading { Outlines, times_in }
+import ./reading { Outlines }
 import ./regions { RegionId, RegionMap, outside, region_at }
-import ./rings { Ring, Side, winding_of }
+import ./rings { Ring, Side, times_in, winding_of }
 import ./steps { Step }
 import ./winding
 

@@ -7,7 +7,7 @@ import ./grid { Coordinate }
 import ./joining
 import ./picture { Label }
 import ./regions { RegionId, outside, region_name }
-import ./rings { Ring, Side, SideSet, is_ring_of }
+import ./rings { Ring, Side, SideSet, is_ring_of, times_in }
 import ./spelling
 import ./steps { Edge, Point }
 import ./tracing { Shapes }
@@ -26,6 +26,8 @@ type Document {
   claim @border_places.size == @shapes.borders.size
   claim every index, entry in @border_places.entry_list() { entry.value.index == index }
   claim every ring in @rings { ring.sides.size > 0 and @shapes.labels.has(ring.region) }
+  claim every ring in @rings { not @ringless.has(ring.region) }
+  claim every region, _ in @ringless { region != outside and @shapes.labels.has(region) }
 
 // A file's shapes, and each region's rings in the order that they're written or joined.
 pub type Outlines { pub readonly shapes: Shapes, pub readonly rings: Map<RegionId, List<Ring>> }
@@ -45,8 +47,6 @@ spec fn are_closed(by_region: Map<RegionId, List<Ring>>, shapes: Shapes) -> Bool
     shapes.labels.has(region) and every ring in list { is_ring_of(ring, shapes.borders, region) }
   }
 }
-
-pub spec fn times_in(list: [Ring], side: Side) -> Int { list.sum(ring => ring.count_of(side)) }
 
 data BorderPlace { index: Size, line: Int }
 
@@ -72,21 +72,57 @@ spec fn Document.times_used(self, written: [WrittenRing], side: Side) -> Int {
   written.sum(ring => @sides(ring).count_of(side))
 }
 
-// Each ring is closed, and each side of each border is in one ring of the region that it names.
+// The side is of a region whose rings have to be written.
+spec fn Document.needs_ring(self, side: Side) -> Bool {
+  list = @shapes.borders
+  side.is_in(list) and side.region(list) != outside and not @ringless.has(side.region(list))
+}
+
+// Each written ring is closed, and each side of each border is in one ring of the region that it
+// names, unless that region leaves out its rings.
 spec fn Document.has_sound_rings(self) -> Bool {
   list = @shapes.borders
-  (every ring in @rings { is_ring_of(@sides(ring), list, ring.region) }) and every side: Side {
-    @times_used(@rings, side) == Int(side.is_in(list) and side.region(list) != outside)
-  }
+  (every ring in @rings { is_ring_of(@sides(ring), list, ring.region) })
+    and every side: Side { @times_used(@rings, side) == Int(@needs_ring(side)) }
+}
+
+spec fn is_side_of(side: Side, list: [Border], region: Int) -> Bool {
+  side.is_in(list) and side.region(list) == region
+}
+
+spec fn are_sides_of(sides: [Side], list: [Border], region: Int) -> Bool {
+  every side: Side { sides.count_of(side) == Int(is_side_of(side, list, region)) }
+}
+
+// These rings would be sound if they were written on the region's line.
+spec fn are_rings_of(own: [Ring], list: [Border], region: Int) -> Bool {
+  own.size > 0
+    and (every ring in own { is_ring_of(ring, list, region) })
+    and every side: Side { times_in(own, side) == Int(is_side_of(side, list, region)) }
+}
+
+spec fn can_have_rings(list: [Border], region: Int) -> Bool {
+  opaque
+
+  any own: List<Ring> { are_rings_of(own, list, region) }
+}
+
+// Each region that leaves out its rings could have had sound ones written.
+spec fn Document.is_joinable(self) -> Bool {
+  every region, _ in @ringless { can_have_rings(@shapes.borders, region) }
 }
 
 pub fn read(text: Str) -> Shapes {
   claim never panics
   claim terminates
 
-  // An open ring is always refused, and sound rings never are.
+  // An open ring is always refused, and sound rings never are, whether they're written or left out.
   claim if parse(text) returns document {
-    if document.has_sound_rings() { succeeds and result == document.shapes } else { fails }
+    if document.has_sound_rings() and document.is_joinable() {
+      succeeds and result == document.shapes
+    } else {
+      fails
+    }
   }
 
   claim if parse(text) fails { fails }
@@ -111,7 +147,8 @@ pub fn read_outlines(text: Str) -> Outlines {
   Outlines { shapes: take document.shapes, rings: by_region }
 }
 
-// Each use of a side in the written rings is under the region that's on its right.
+// Each side of a region without rings, and each use of a side in the written rings, is under the
+// region that's on its right.
 spec fn Document.are_grouped(
   self,
   written: [WrittenRing],
@@ -121,13 +158,14 @@ spec fn Document.are_grouped(
     every side: Side {
       is_own = side.is_in(@shapes.borders) and side.region(@shapes.borders) == region
       times_in(by_region.get(region) else [], side)
-        == if is_own { @times_used(written, side) } else { 0 }
+        == if is_own { Int(@ringless.has(region)) + @times_used(written, side) } else { 0 }
     }
   }
 }
 
 fn Document.add_written_rings(self, edit by_region: Map<RegionId, List<Ring>>) {
   proved require every ring in @rings { is_ring_of(@sides(ring), @shapes.borders, ring.region) }
+  proved require are_closed(by_region, @shapes) and @are_grouped([], by_region)
   claim never panics
   claim terminates
   claim are_closed(by_region, @shapes) and @are_grouped(@rings, by_region)
@@ -148,21 +186,60 @@ fn Document.add_written_rings(self, edit by_region: Map<RegionId, List<Ring>>) {
 
 // Returns the rings of each region that leaves them out.
 fn Document.joined_rings(self) -> Map<RegionId, List<Ring>> {
+  claim never panics
+  claim terminates
+  claim succeeds == @is_joinable()
+  claim if succeeds { are_closed(result, @shapes) and @are_grouped([], result) }
+
   var by_region = Map<RegionId, List<Ring>>()
   if @ringless.is_empty() { return by_region }
 
-  for region, sides in take @ringless_sides() { by_region[region] = @join(region, sides) }
+  sides_by_region = @ringless_sides()
+  for region, sides in sides_by_region {
+    invariant every each: RegionId {
+      by_region.has(each) == (@ringless.has(each) and not _rest.has(each))
+    }
+
+    invariant every each, own in by_region {
+      are_rings_of(own, @shapes.borders, each) and can_have_rings(@shapes.borders, each)
+    }
+
+    by_region[region] = @join(region, sides)
+  }
 
   by_region
 }
 
 // Returns the sides of each region that leaves out its rings.
 fn Document.ringless_sides(self) -> Map<RegionId, List<Side>> {
+  claim never panics
+  claim terminates
+  claim every region: RegionId { result.has(region) == @ringless.has(region) }
+  claim every region, sides in result { are_sides_of(sides, @shapes.borders, region) }
+
   var by_region = Map<RegionId, List<Side>>()
-  for region, _ in @ringless { by_region[region] = [] }
+  for region, _ in @ringless {
+    invariant every each: RegionId {
+      by_region.has(each) == (@ringless.has(each) and not _rest.has(each))
+    }
+
+    invariant every _, sides in by_region { sides.is_empty() }
+
+    by_region[region] = []
+  }
 
   for border in 0..@shapes.borders.size {
-    for is_reversed in [false, true] {
+    for at, is_reversed in [false, true] {
+      invariant every region: RegionId { by_region.has(region) == @ringless.has(region) }
+      invariant every region, sides in by_region {
+        every side: Side {
+          sides.count_of(side) == Int(
+            is_side_of(side, @shapes.borders, region)
+              and 2 * side.border + Int(side.is_reversed) < 2 * border + at
+          )
+        }
+      }
+
       side = Side { border, is_reversed }
       if edit by_region.get(side.region(@shapes.borders)) is some(sides) { sides.push(side) }
     }
@@ -171,18 +248,49 @@ fn Document.ringless_sides(self) -> Map<RegionId, List<Side>> {
   by_region
 }
 
-fn Document.join(self, region: RegionId, take sides: List<Side>) -> List<Ring> {
+fn Document.join(self, region: RegionId, sides: [Side]) -> List<Ring> {
+  proved require @ringless.has(region), are_sides_of(sides, @shapes.borders, region)
+  claim never panics
+  claim terminates
+  claim succeeds == can_have_rings(@shapes.borders, region)
+  claim if succeeds { are_rings_of(result, @shapes.borders, region) }
+  claim if fails error { error.line == @ringless[region] }
+
+  spec list = @shapes.borders
+  prove every own: List<Ring> {
+    if are_rings_of(own, list, region) { sides.count_of(own[0][0]) > 0 }
+  }
+
   if sides.is_empty() {
     fail Error { line: @ringless[region], problem: "no border names region {region}" }
   }
 
   // Going by number, and not by line, means that reordering a file doesn't change its rings.
-  sides.sort_by(side => @number_of(side))
-  joining.join(sides, @shapes.borders) catch dead_end {
+  by_number = sides.sorted_by(side => @number_of(side))
+  prove are_sides_of(by_number, list, region)
+  joined = joining.join(by_number, @shapes.borders) catch dead_end {
+    prove every own: List<Ring> {
+      if joining.is_joining(own, by_number, list) { false }
+    } by {
+      joining.has_no_surplus(own, by_number, list, dead_end.point)
+    }
+
+    prove every own: List<Ring> {
+      if are_rings_of(own, list, region) { joining.is_joining(own, by_number, list) }
+    }
+
     problem = "region {region}'s borders don't join up: border {@number_of(dead_end.side)} "
       + "leads to {dead_end.point}, and none is left to go on along"
     fail Error { line: @ringless[region], problem }
   }
+
+  prove every ring in joined {
+    every side in ring { times_in(joined, side) > 0 }
+  }
+
+  prove times_in(joined, sides[0]) > 0
+  prove are_rings_of(joined, list, region)
+  joined
 }
 
 fn Document.number_of(self, side: Side) -> Number { @border_places.key_at(side.border) }
@@ -440,7 +548,7 @@ fn Document.check_all_used(self, used: SideSet) {
   claim never panics
   claim terminates
   claim succeeds == every side: Side {
-    if side.is_in(@shapes.borders) and side.region(@shapes.borders) != outside { used.holds(side) }
+    if @needs_ring(side) { used.holds(side) }
   }
 
   for number, place in @border_places {
@@ -464,17 +572,16 @@ fn Document.check_all_used(self, used: SideSet) {
   }
 
   prove every side: Side {
-    if side.is_in(@shapes.borders) and side.region(@shapes.borders) != outside { used.holds(side) }
+    if @needs_ring(side) { used.holds(side) }
   } by {
     prove @has_both_sides(side.border, used)
   }
 }
 
 spec fn Document.has_both_sides(self, border: Size, used: SideSet) -> Bool {
-  border < @shapes.borders.size
-    and (@shapes.borders[border].right == outside
-      or used.holds(Side { border, is_reversed: false }))
-    and (@shapes.borders[border].left == outside or used.holds(Side { border, is_reversed: true }))
+  (forward, backward) = (Side { border, is_reversed: false }, Side { border, is_reversed: true })
+  (not @needs_ring(forward) or used.holds(forward))
+    and (not @needs_ring(backward) or used.holds(backward))
 }
 
 fn Document.check_ring(self, ring: WrittenRing, edit used: SideSet) {

@@ -57,6 +57,8 @@ pub spec fn is_ring_of(ring: [Side], list: [Border], region: Int) -> Bool {
     and ring[0].start(list) == ring[ring.size - 1].end(list)
 }
 
+pub spec fn times_in(list: [Ring], side: Side) -> Int { list.sum(ring => ring.count_of(side)) }
+
 pub spec fn Outline.times_used(self, side: Side) -> Int {
   @outer.count_of(side) + @holes.sum(hole => hole.count_of(side))
 }
