@@ -1,6 +1,8 @@
 // Reads the text that `writing` makes, which someone may have edited since. Borders and regions can
 // then have any numbers and come in any order. Areas and indents follow from the shapes, so they're
 // ignored, and an edit needn't keep them up to date. A region's rings can be left out too.
+part proofs/reading
+
 import ./borders { Border, times_stored }
 import ./corners
 import ./grid { Coordinate }
@@ -145,6 +147,44 @@ pub fn read_outlines(text: Str) -> Outlines {
   var by_region = document.joined_rings()
   document.add_written_rings(edit by_region)
   Outlines { shapes: take document.shapes, rings: by_region }
+}
+
+// This is `full` with the rings of some more regions left out.
+spec fn Document.abridges(self, full: Document) -> Bool {
+  @shapes == full.shapes
+    and @border_places == full.border_places
+    and @rings == full.rings.filter(ring => not @ringless.has(ring.region))
+    and (every region, _ in full.ringless { @ringless.has(region) })
+    and every region, _ in @ringless {
+      full.ringless.has(region) or any ring in full.rings { ring.region == region }
+    }
+}
+
+// Leaving out the rings of any regions gives the same shapes, which are all that `fill` is given.
+pub proof fn rings_can_be_left_out(text: Str, shorter: Str) {
+  claim if read_outlines(text) returns _ {
+    if parse(text) returns full {
+      if parse(shorter) returns abridged {
+        if abridged.abridges(full) { read(shorter) == read(text) }
+      }
+    }
+  }
+
+  prove every outlines: Outlines {
+    every full: Document {
+      every abridged: Document {
+        if outlines.shapes == full.shapes
+            and full.has_sound_rings()
+            and full.is_joinable()
+            and abridged.abridges(full) {
+          abridged.has_sound_rings() and abridged.is_joinable()
+        }
+      }
+    }
+  } by {
+    stays_sound(full, abridged)
+    stays_joinable(full, abridged, outlines)
+  }
 }
 
 // Each side of a region without rings, and each use of a side in the written rings, is under the
