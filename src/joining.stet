@@ -28,7 +28,10 @@ pub spec fn surplus(sides: [Side], list: [Border], point: Point) -> Int {
 
 // The sides that aren't in a ring yet, by where they start. Each list has the earliest last. It's
 // short, since only four edges meet at a point and none is drawn twice.
-type Unused { by_start: Map<Point, List<Side>>, sides: ProofOnly<List<Side>> }
+type Unused {
+  by_start: Map<Point, List<Side>>,
+  sides: ProofOnly<List<Side>>,  // the same sides in one list
+}
 
 spec fn are_filed(by_start: Map<Point, List<Side>>, sides: [Side], list: [Border]) -> Bool {
   every point: Point {

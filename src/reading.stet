@@ -296,19 +296,16 @@ fn Document.join(self, region: RegionId, sides: [Side]) -> List<Ring> {
   claim if succeeds { are_rings_of(result, @shapes.borders, region) }
   claim if fails error { error.line == @ringless[region] }
 
-  spec list = @shapes.borders
-  prove every own: List<Ring> {
-    if are_rings_of(own, list, region) { sides.count_of(own[0][0]) > 0 }
-  }
-
   if sides.is_empty() {
     fail Error { line: @ringless[region], problem: "no border names region {region}" }
   }
 
+  spec list = @shapes.borders
+
   // Going by number, and not by line, means that reordering a file doesn't change its rings.
   by_number = sides.sorted_by(side => @number_of(side))
-  prove are_sides_of(by_number, list, region)
   joined = joining.join(by_number, @shapes.borders) catch dead_end {
+    // No other way of joining them would have closed either.
     prove every own: List<Ring> {
       if joining.is_joining(own, by_number, list) { false }
     } by {
@@ -328,7 +325,6 @@ fn Document.join(self, region: RegionId, sides: [Side]) -> List<Ring> {
     every side in ring { times_in(joined, side) > 0 }
   }
 
-  prove times_in(joined, sides[0]) > 0
   prove are_rings_of(joined, list, region)
   joined
 }
@@ -592,10 +588,6 @@ fn Document.check_all_used(self, used: SideSet) {
   }
 
   for number, place in @border_places {
-    invariant every done, at in @border_places {
-      _rest.has(done) or @has_both_sides(at.index, used)
-    }
-
     for is_reversed in [false, true] {
       side = Side { border: place.index, is_reversed }
       region = side.region(@shapes.borders)
@@ -605,23 +597,6 @@ fn Document.check_all_used(self, used: SideSet) {
       }
     }
   }
-
-  prove every index in 0..@shapes.borders.size { @has_both_sides(index, used) } by {
-    entry = @border_places.entry_list()[index]
-    prove @border_places.get(entry.key) == entry.value
-  }
-
-  prove every side: Side {
-    if @needs_ring(side) { used.holds(side) }
-  } by {
-    prove @has_both_sides(side.border, used)
-  }
-}
-
-spec fn Document.has_both_sides(self, border: Size, used: SideSet) -> Bool {
-  (forward, backward) = (Side { border, is_reversed: false }, Side { border, is_reversed: true })
-  (not @needs_ring(forward) or used.holds(forward))
-    and (not @needs_ring(backward) or used.holds(backward))
 }
 
 fn Document.check_ring(self, ring: WrittenRing, edit used: SideSet) {

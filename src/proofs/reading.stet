@@ -5,7 +5,6 @@ proof fn stays_sound(full: Document, abridged: Document) {
   require full.has_sound_rings(), abridged.abridges(full)
   claim abridged.has_sound_rings()
 
-  prove every written: WrittenSide { abridged.side(written) == full.side(written) }
   prove every ring: WrittenRing { abridged.sides(ring) == full.sides(ring) }
   prove every side: Side {
     abridged.times_used(abridged.rings, side) == Int(abridged.needs_ring(side))
@@ -40,7 +39,6 @@ proof fn stays_joinable(full: Document, abridged: Document, outlines: Outlines) 
   spec list = full.shapes.borders
   prove every ring in full.rings { can_have_rings(list, ring.region) } by {
     prove is_side_of(full.sides(ring)[0], list, ring.region)
-    prove times_in(outlines.rings.get(ring.region) else [], full.sides(ring)[0]) == 1
     prove are_rings_of(outlines.rings[ring.region], list, ring.region)
   }
 }
