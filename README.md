@@ -59,6 +59,35 @@ indents, so leave them as they are. It goes by a ring's direction, and doesn't c
     ..#..
     .....
 
+### Adding a shape
+A region's line may stop after its label, or after its area. `fill` and `svg` then work out its
+rings from the borders that name it. So to add a shape, draw its border clockwise with the new
+region on the right, give that region a line, and delete each neighbor's rings, from `outer` on.
+
+    $ printf '.....\n.....\n.....\n' | ./outline trace | sed 's/ outer .*//' > sea.txt
+    $ echo "border 2 left 1 right 2 points 1,1 4,1 4,2 1,2 1,1" >> sea.txt
+    $ echo "region 2 '#'" >> sea.txt
+    $ cat sea.txt
+    size 5 3
+
+    border 1 left outside right 1 points 0,0 5,0 5,3 0,3 0,0
+
+    region 1 '.' area 15
+    border 2 left 1 right 2 points 1,1 4,1 4,2 1,2 1,1
+    region 2 '#'
+    $ ./outline fill sea.txt
+    .....
+    .###.
+    .....
+
+- Borders are joined at their ends. If the shape touches an old border along an edge, split that
+  border there, and name the new region on the part that they share.
+- Holes and separate pieces get rings too. In the SVG, they're in the order of their lowest border
+  numbers.
+- A file may mix regions with and without rings, but a line that has `outer` has to list them all.
+- If a region's borders don't join up, you're told its line and a point where they stop. A region
+  that no border names is refused too.
+
 ## From a grid to an SVG
 `svg` takes the outline files that `fill` does, traced or edited, and refuses the rest in the same
 words.
@@ -88,7 +117,8 @@ words.
 All three commands hold the whole grid in memory. At 2,000 by 2,000 cells, a picture with large
 shapes takes under a second and 80 MB, and pure noise about 10 seconds and 1.6 GB. Nothing caps
 that, and a few lines of outlines can describe a huge grid, so give `fill` and `svg` a memory limit
-if you don't trust their input.
+if you don't trust their input. Without a file's rings, `svg` takes about as long, and `fill` about
+a quarter longer.
 
 ## What's proved, and what's tested
 The proofs hold for every grid, priority list, outline file and palette, as long as memory doesn't
@@ -119,8 +149,14 @@ run out.
   less deep is its parent.
 
 **Filling edited outlines**
-- Once a file's lines are parsed, which refuses an edge that's drawn twice, its rings pass just when
-  each is closed, and each border is once in the rings of each region that it names.
+- Once a file's lines are parsed, which refuses an edge that's drawn twice, its written rings pass
+  just when each is closed, and each border is once in the rings of each region that it names, apart
+  from regions that leave theirs out.
+- A region that leaves out its rings passes just when some such rings could have been written for
+  it, and those that are worked out are such rings. So no choice of how to join borders leads to a
+  refusal.
+- If a file passes, and another parses the same but for leaving out the rings of some regions, that
+  one passes too, with the same shapes. So it fills to the same grid.
 - Filling then succeeds just when every cell is in a region that has a label, and the borders are
   exactly the edges between regions, each stored once and naming both.
 - The command prints nothing unless both checks pass, and what it prints is the text of that grid.
@@ -128,8 +164,8 @@ run out.
 **Drawing**
 - `svg` reads just the files that `fill` reads, as the same shapes. It prints nothing unless those
   shapes have filled.
-- In any file that fills, one region's rings go once around each cell, and no other region's go
-  around it. That region has the label that `fill` gives the cell.
+- In any file that fills, one region's rings, written or worked out, go once around each cell, and
+  no other region's go around it. That region has the label that `fill` gives the cell.
 - The points worked out for a ring go around the same cells as the ring, in the same direction.
   They're joined by horizontal and vertical lines, and start and end at the leftmost of the topmost.
 - The regions are put in order of label and then of number, each once.
@@ -142,23 +178,26 @@ The proofs stop short of the whole text, so these are only tested:
 - Reading and printing a grid, and which labels and priority lists are refused.
 - Printing and parsing the `size` and `region` lines, with their indents, and joining and splitting
   a file's lines. Random grids go through `trace` and `fill`.
+- That cutting a region's line short changes nothing else that's parsed. Random edits are filled
+  with and without their rings.
 - That a border has no needless points, and that siblings print in order.
 - Where a region's borders are divided into rings: that each hole has a ring of its own, and that a
   region that only touches itself at a junction has no hole there.
 - The SVG's text: its groups, its colors, and how a path's points are spelled. A plain viewer paints
   it for every 3 by 3 grid of three labels, and for random grids and edits.
-- That a path has its rings as written, with points only where they turn, and that reordering a
-  file's lines doesn't change the SVG.
+- That a path has its rings as written, or else in order of border number, with points only where
+  they turn, and that reordering a file's lines doesn't change the SVG.
 - That the SVG is well-formed XML. The spelling of every possible label is checked.
 - Which palettes and scales are refused, and that `svg` refuses a file in the same words as `fill`.
 - That `fill` refuses an edit only for a fault that its rings have. Random edits are compared with a
   model that paints the rings.
 - The wording of errors, the places that they name, and the exit codes. The same model checks the
-  cell that's named for a gap or an overlap.
+  cell that's named for a gap or an overlap, and the line and point for borders that don't join up.
 - That an outline file from before corners of three labels could connect fills to the same grid.
 - That borders which repeat edges can't make `fill` use more memory than the grid and the file need.
 - That a long priority list doesn't slow tracing down.
-- That the built program handles grids of up to four million cells.
+- That the built program handles grids of up to four million cells, and up to a million without
+  their rings.
 
 Regions, borders, rings and the tree are also compared with a plain model, on every 3 by 3 grid of
 three labels and on random larger ones, with whole, partial and empty priority lists. In that model,
