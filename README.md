@@ -122,17 +122,19 @@ a quarter longer.
 
 ## What's proved, and what's tested
 The proofs hold for every grid, priority list, outline file and palette, as long as memory doesn't
-run out.
+run out. They're about the shapes that the program works out. The text that it reads and prints is
+mostly only tested, so a whole trip through `trace` and `fill`, or to an SVG, rests on tests too.
 
 **Tracing**
 - Filling the traced borders gives back the grid, cell for cell.
-- Two like cells that touch only at a corner win it, and connect there, just when their label
-  outranks both other cells, by the list that was typed and then by the lower code point. So two
-  shapes never cross, a checkerboard always has one winner, and a thin line of the first listed
-  label never falls apart.
-- A border that passes a won corner, or closes its loop there, turns around a losing cell.
-- Two cells share a region just when a chain of shared edges and won corners joins them. Regions are
-  numbered in the reading order of their first cells, and a region's area is the number of its cells.
+- Two like cells that touch only at a corner connect there just when their label outranks both other
+  cells, by your priority list and then by the lower code point. So two shapes never cross, a
+  checkerboard always has one winner, and a thin line of the first listed label never falls apart.
+- A border never cuts between two cells that connect at a corner.
+- Two cells share a region just when a chain of like cells joins them, by shared edges or by corners
+  where they connect.
+- Regions are numbered in the reading order of their first cells, and a region's area is the number
+  of its cells.
 - Every edge between two regions is on exactly one border. That border is an unbroken line, and
   names the region on each side. It has no junction but at its ends, and either both of those are
   junctions or it's a loop.
@@ -141,50 +143,50 @@ run out.
 - A region's outer ring goes around its own cells and those of the regions below it in the tree, and
   no others. So a region's parent is the innermost one whose outer ring goes around it.
 
-**The text**
-- What `trace` goes on to print is the tracing of the grid and the priority list that it parsed.
-- A traced border's corner points are on the grid, and lead back to exactly its edges. Reading the
-  words of its printed line gives back that border, with the same region on each side.
-- The regions are put in an order, each once and with a depth, in which the nearest one above that's
-  less deep is its parent.
+**Writing outlines**
+- `trace` traces the grid that it read, by the priority list that you gave.
+- A border's points are on the grid, and lead along exactly its edges. Its line reads back as the
+  same border, with the same region on each side.
+- The tree's order has each region once, under its parent and one level deeper.
 
 **Filling edited outlines**
-- Once a file's lines are parsed, which refuses an edge that's drawn twice, its written rings pass
-  just when each is closed, and each border is once in the rings of each region that it names, apart
-  from regions that leave theirs out.
-- A region that leaves out its rings passes just when some such rings could have been written for
-  it, and those that are worked out are such rings. So no choice of how to join borders leads to a
-  refusal.
-- If a file passes, and another parses the same but for leaving out the rings of some regions, that
-  one passes too, with the same shapes. So it fills to the same grid.
-- Filling then succeeds just when every cell is in a region that has a label, and the borders are
-  exactly the edges between regions, each stored once and naming both.
-- The command prints nothing unless both checks pass, and what it prints is the text of that grid.
+- No edge can be drawn twice.
+- Written rings are accepted just when they're closed, and each border is once in the rings of each
+  region that it names. That doesn't apply to a region that leaves its rings out.
+- Such a region is accepted just when valid rings could have been written for it, and the rings that
+  it's given are valid.
+- Leaving out the rings of any regions, in a file that fills, doesn't change its grid. Reading the
+  shortened lines is only tested.
+- Once its rings are accepted, a file fills just when every cell is in a region that has a label,
+  and the borders are exactly the edges between regions, each naming the region on either side.
+- `fill` prints nothing for a file that fails any of those checks. If it succeeds, what it printed
+  is the grid that it filled.
 
 **Drawing**
-- `svg` reads just the files that `fill` reads, as the same shapes. It prints nothing unless those
-  shapes have filled.
-- In any file that fills, one region's rings, written or worked out, go once around each cell, and
-  no other region's go around it. That region has the label that `fill` gives the cell.
+- `svg` reads a file as the same shapes that `fill` does, and prints nothing unless they fill.
+- In any file that fills, each cell has one region's rings around it, once, and no other's. That
+  region has the label that `fill` gives the cell.
 - The points worked out for a ring go around the same cells as the ring, in the same direction.
   They're joined by horizontal and vertical lines, and start and end at the leftmost of the topmost.
-- The regions are put in order of label and then of number, each once.
+- The drawing order has each region once, by label and then by number.
 
 **No crashes**
 - No command panics, on any input. That takes the system's input and output on trust.
 - Tracing, reading outlines, reading a palette and filling always finish.
 
-The proofs stop short of the whole text, so these are only tested:
+**Only tested**
 - Reading and printing a grid, and which labels and priority lists are refused.
-- Printing and parsing the `size` and `region` lines, with their indents, and joining and splitting
-  a file's lines. Random grids go through `trace` and `fill`.
-- That cutting a region's line short changes nothing else that's parsed. Random edits are filled
+- That `trace` prints every border and region that it found, and that `fill` reads them all back.
+  That includes all of the `size` and `region` lines: labels, areas, rings and indents. Random grids
+  go through `trace` and `fill`.
+- That shortening a region's line drops its rings, and changes nothing else. Random edits are filled
   with and without their rings.
 - That a border has no needless points, and that siblings print in order.
 - Where a region's borders are divided into rings: that each hole has a ring of its own, and that a
   region that only touches itself at a junction has no hole there.
-- The SVG's text: its groups, its colors, and how a path's points are spelled. A plain viewer paints
-  it for every 3 by 3 grid of three labels, and for random grids and edits.
+- That `svg` draws every file that fills, and that the SVG shows that grid: each region's path, with
+  all of its rings, in the right group and color. A small SVG viewer in the tests paints it for
+  every 3 by 3 grid of three labels, and for random grids and edits.
 - That a path has its rings as written, or else in order of border number, with points only where
   they turn, and that reordering a file's lines doesn't change the SVG.
 - That the SVG is well-formed XML. The spelling of every possible label is checked.
