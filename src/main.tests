@@ -651,3 +651,21 @@ test "faults are still found when rings are left out" with scenarios {
     }
   })
 }
+
+// None of these files exists, so reading one first would give another message.
+test "an option that's given twice is refused, however it's spelled" with scenarios {
+  (command, option) = each(
+    ("trace -p b --priority=a", "--priority"),
+    ("trace --priority b missing --priority a", "--priority"),
+    ("trace --priority= -pa missing", "--priority"),
+    ("trace -p a -p a missing", "--priority"),
+    ("svg --palette base.txt --palette extra.txt", "--palette"),
+    ("svg --palette=base.txt --scale 3 missing --palette base.txt", "--palette"),
+    ("svg --scale 3 --scale 3", "--scale"),
+    ("svg --scale=10 --palette base.txt missing --scale 3", "--scale"),
+  )
+  with_tool(() => {
+    expect run_command(command, input: one_cell)
+      == refusal(2, "{option} was given twice (see --help)")
+  })
+}
