@@ -22,6 +22,7 @@
 11. Reordering an outline file's borders and regions never changes the SVG.
 12. Leaving out the rings of any regions, in a file that fills, never changes its grid.
 13. A file with all of its rings written gives the same output as before they could be left out.
+14. No option that I give is silently dropped.
 
 ## Other rules
 - A listed label beats an unlisted one. The list may name labels that the grid lacks, but none twice.

@@ -12,7 +12,8 @@ Build it with `stet build -o outline`.
 
 Each reads standard input if FILE is missing or `-`. The exit code is 1 for invalid input, 2 for a
 wrong option, a bad palette or a file that can't be read, and 3 if the output couldn't be written.
-A closed pipe, as with `| head`, ends it quietly with 141.
+A closed pipe, as with `| head`, ends it quietly with 141. An option that's given twice is wrong,
+even with the same value, and is refused before any file is read.
 
 ## Tracing
 A grid has a line for each row, and a cell is one Unicode code point. So combining accents, flags
@@ -191,6 +192,7 @@ mostly only tested, so a whole trip through `trace` and `fill`, or to an SVG, re
   they turn, and that reordering a file's lines doesn't change the SVG.
 - That the SVG is well-formed XML. The spelling of every possible label is checked.
 - Which palettes and scales are refused, and that `svg` refuses a file in the same words as `fill`.
+- That a repeated option is refused.
 - That `fill` refuses an edit only for a fault that its rings have. Random edits are compared with a
   model that paints the rings.
 - The wording of errors, the places that they name, and the exit codes. The same model checks the

@@ -130,7 +130,7 @@ fn report(exit_code: u8, message: Str) -> u8 {
 fn main() -> u8 {
   claim never panics
 
-  options = cli.read<Options>("outline") catch e { return cli.report(e) }
+  options = cli.read<Options>("outline", reject_repeats: true) catch e { return cli.report(e) }
   run(options.command) catch failure {
     return match failure {
       :invalid_input(message) => report(1, message)
