@@ -669,3 +669,32 @@ test "an option that's given twice is refused, however it's spelled" with scenar
       == refusal(2, "{option} was given twice (see --help)")
   })
 }
+
+const bare_sea = "size 5 3\nborder 1 left outside right 1 points 0,0 5,0 5,3 0,3 0,0\n"
+
+// Both commands that read outlines refuse these, in these words.
+fn expect_refusal(outlines: Str, problem: Str) {
+  with_tool(() => {
+    for command in ["fill", "svg"] {
+      expect run_command(command, input: outlines) == refusal(1, problem)
+    }
+  })
+}
+
+test "a hidden code point in an outline file's label is named" with scenarios {
+  (label, code) = each(("❤\u{fe0f}", "U+FE0F"), ("e\u{301}", "U+0301"))
+  expect_refusal(
+    bare_sea + "region 1 '{label}'\n",
+    "line 3: {code} is invisible, so it can't be a label",
+  )
+}
+
+test "a hidden code point in a palette's label is named, and the rest is a label" with scenarios {
+  square = each('⬛', '⬜')
+  outlines = bare_sea + "region 1 '{square}'\n"
+  with_tool(() => {
+    expect svg_with_palette("'{square}\u{fe0f}' #123456\n", outlines)
+      == refusal(2, `--palette: "colors.txt": line 1: U+FE0F is invisible, so it can't be a label`)
+    expect svg_with_palette("'{square}' #123456\n", outlines).stdout.contains("#123456")
+  })
+}
