@@ -136,3 +136,31 @@ test "a label is one visible character in quotes" {
   var words = Words(7, each("a", "''", "'ab'", "'a", "'\t'", ""))
   expect words.label() fails Error { line: 7, .. }
 }
+
+// What follows the closing quote is no part of the label, so it's never blamed.
+test "the first code point in a label's quotes that a grid refuses is named in a grid's words" {
+  others = "a ⬛\t\u{301}\u{200d}\u{fe0f}\u{1f1eb}\u{1f3fd}".char_list()
+  held = [each(others + ['\''])] + [each(others), each(others)].first_items(each(0..3))
+  inside = held.map(character => "{character}").join("")
+  var words = Words(1, "'{inside}'" + each("", "\tnone", " \u{301}'"))
+  _ = picture.parse(inside) catch :bad_label(_, _, refused) {
+    expect words.label() fails Error { problem, .. } and problem == picture.not_a_label(refused)
+    return
+  }
+
+  if held.size == 1 {
+    expect words.label() == held[0]
+  } else {
+    expect words.label() fails Error { problem, .. } and problem.starts_with("expected one char")
+  }
+}
+
+test "a label with no closing quote isn't blamed on the tab after it" {
+  var words = Words(1, each("'a\tnone", "''\tnone"))
+  expect words.label() fails Error { problem, .. } and problem.starts_with("expected one char")
+}
+
+test "a skin tone is named even if its label has no closing quote" {
+  var words = Words(1, "'👍🏽\tnone")
+  expect words.label() fails Error { problem, .. } and problem.starts_with("U+1F3FD is a skin tone")
+}
