@@ -23,6 +23,7 @@
 12. Leaving out the rings of any regions, in a file that fills, never changes its grid.
 13. A file with all of its rings written gives the same output as before they could be left out.
 14. No option that I give is silently dropped.
+15. What a refusal says of a line, border, point or label is true of my file.
 
 ## Other rules
 - A listed label beats an unlisted one. The list may name labels that the grid lacks, but none twice.
@@ -30,8 +31,11 @@
 - A space is a label. A control character, a tab or a character with no width, such as a combining
   accent, is refused.
 - A regional indicator (U+1F1E6 to U+1F1FF) or a skin tone (U+1F3FB to U+1F3FF) is refused too, even
-  alone, in a grid, a priority list or an outline file. The message gives its code point, also when
-  a whole flag or a toned emoji is between a label's quotes, and doesn't call it invisible.
+  alone, in a grid, a priority list or an outline file. The message gives its code point, and
+  doesn't call it invisible.
+- If a label's quotes, in an outline file or a palette, hold any code point that can't be a label,
+  the first such one is named, in the words used for a grid. The closing quote is the first one after
+  the label's first code point. If there's none, only half of a flag or a skin tone is named.
 - A grid is a rectangle of at least one cell, so a blank line at its end is refused. A side can be
   at most 4,294,967,295 cells, since coordinates have 32 bits. There's no cap on the number of cells.
 - Input may have CR LF line endings or a byte order mark. Output always has LF and no mark.

@@ -17,7 +17,9 @@ even with the same value, and is refused before any file is read.
 
 ## Tracing
 A grid has a line for each row, and a cell is one Unicode code point. So combining accents, flags
-and skin tones are refused, though other emoji, such as 🟥 and 👍, are labels.
+and skin tones are refused. So are emoji with a hidden code point, such as ❤️, which ends in U+FE0F,
+and the message names that code point. ⬛ and ⬜ are often pasted with one, and work once it's
+removed. Other emoji, such as 🟥 and 👍, are labels.
 
 Two like cells that touch only at a corner connect there just when their label outranks the labels
 of both other cells. `--priority` lists labels from the highest down. Unlisted ones come after

@@ -101,11 +101,14 @@ pub fn Words.label(edit self) -> Label {
       return label
     }
 
-    // A flag or a toned emoji looks like one character, so say which part of it is wrong.
-    (others, _) = @rest[1 + size..].cut('\'')
-    if ([label] + others.char_list()).first_where(picture.is_half) is some(half) {
-      fail @error(picture.not_a_label(half))
-    }
+    // Several code points can look like one character, so say which of them is wrong. With no
+    // closing quote, an invisible one may just be the tab after the label.
+    (others, after_quote) = @rest[1 + size..].cut('\'')
+    culprit = ([label] + others.char_list()).first_where(character => {
+      if after_quote is none { picture.is_half(character) } else { not picture.is_label(character) }
+    })
+
+    if culprit is some(character) { fail @error(picture.not_a_label(character)) }
   }
 
   fail @expected("one character in quotes, such as 'a'")
