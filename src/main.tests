@@ -698,3 +698,11 @@ test "a hidden code point in a palette's label is named, and the rest is a label
     expect svg_with_palette("'{square}' #123456\n", outlines).stdout.contains("#123456")
   })
 }
+
+test "an unclosed loop without rings is reported at both of its ends" with scenarios {
+  expect_refusal(
+    bare_sea + "border 2 left 1 right 2 points 1,1 4,1 4,2 1,2\nregion 1 '.'\nregion 2 '#'\n",
+    "line 4: region 1's borders don't join up: border 2 leads to 1,1, and none is left to go on "
+      + "along; with the region on the right, more of them start than end at 1,2",
+  )
+}
