@@ -241,10 +241,15 @@ fn leave_out_rings(edit lines: List<List<Text>>, edit rng: random.Rng) {
   }
 }
 
-// Checks that the line is a region's without rings, and that the message names a dead end of it.
+// Checks that the line is a region's without rings, and that the message names a dead end of it,
+// and a point where more of its borders start than end. A single gap has just one of each.
 fn check_dead_end(line: [Text], problem: Str, lines: [List<Text>]) {
   expect line[0] == "region" and line.size <= 5
-  expect dead_ends(paths_beside(line[1], lines)).any(((x, y)) => problem.contains(" to {x},{y}, "))
+  paths = paths_beside(line[1], lines)
+  expect dead_ends(paths).any(((x, y)) => problem.contains(" to {x},{y}, "))
+
+  loose_starts = dead_ends(paths.map(path => path.reversed()))
+  expect loose_starts.any(((x, y)) => problem.ends_with(" start than end at {x},{y}"))
 }
 
 fn check_edit(lines: [List<Text>], unedited: Str) -> Outcome {
