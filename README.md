@@ -88,8 +88,10 @@ region on the right, give that region a line, and delete each neighbor's rings, 
 - Holes and separate pieces get rings too. In the SVG, they're in the order of their lowest border
   numbers.
 - A file may mix regions with and without rings, but a line that has `outer` has to list them all.
-- If a region's borders don't join up, you're told its line and a point where they stop. A region
-  that no border names is refused too.
+- If a region's borders don't join up, you're told its line, a point where they stop, and a point
+  where more of them start than end, as they're walked with the region on the right. If there's just
+  one gap, those are its two ends.
+- A region that no border names is refused too.
 
 ## From a grid to an SVG
 `svg` takes the outline files that `fill` does, traced or edited, and refuses the rest in the same
@@ -198,7 +200,7 @@ mostly only tested, so a whole trip through `trace` and `fill`, or to an SVG, re
 - That `fill` refuses an edit only for a fault that its rings have. Random edits are compared with a
   model that paints the rings.
 - The wording of errors, the places that they name, and the exit codes. The same model checks the
-  cell that's named for a gap or an overlap, and the line and point for borders that don't join up.
+  cell that's named for a gap or an overlap, and the line and points for borders that don't join up.
 - That an outline file from before corners of three labels could connect fills to the same grid.
 - That borders which repeat edges can't make `fill` use more memory than the grid and the file need.
 - That a long priority list doesn't slow tracing down.

@@ -217,6 +217,33 @@ fn follow(first: Side, list: [Border], edit unused: Unused) -> Ring {
   }
 }
 
+// Returns a point where more of the sides start than end. If they have just one gap, that's across
+// it from the dead end.
+pub fn loose_start(sides: [Side], list: [Border]) -> Point {
+  proved require every side in sides { side.is_in(list) }
+  proved require any point: Point { surplus(sides, list, point) > 0 }
+  claim never panics
+  claim terminates
+  claim surplus(sides, list, result) < 0
+
+  var surpluses = Map<Point, Int>()
+  for at, side in sides {
+    invariant surpluses.values().sum() == 0
+    invariant every point: Point {
+      (surpluses.get(point) else 0) == surplus(sides[..at], list, point)
+    }
+
+    surpluses.get_or_insert(side.first_step(list).start(), 0) -= 1
+    surpluses.get_or_insert(side.last_step(list).end(), 0) += 1
+  }
+
+  for point, count in surpluses {
+    if count < 0 { return point }
+  }
+
+  panic("the surpluses add up to 0, and one is above it")
+}
+
 // Sides that can be joined at all have no dead end, so `join` joins them too.
 pub proof fn has_no_surplus(joined: [Ring], sides: [Side], list: [Border], point: Point) {
   require is_joining(joined, sides, list)

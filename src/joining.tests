@@ -75,6 +75,7 @@ test "a traced region's sides join in any order, unless a part of a ring is miss
     gap = missing.first_step(list).start()
     if gap != missing.last_step(list).end() {
       expect join(sides, list) fails DeadEnd { point, .. } and point == gap
+      expect loose_start(sides, list) == missing.last_step(list).end()
     }
   }
 }

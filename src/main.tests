@@ -632,7 +632,8 @@ test "faults are still found when rings are left out" with scenarios {
     (
       "size 2 1\nborder 1 left outside right 1 points 0,0 2,0 2,1 0,1\nregion 1 'a'\n",
       "line 3: region 1's borders don't join up: "
-        + "border 1 leads to 0,1, and none is left to go on along",
+        + "border 1 leads to 0,1, and none is left to go on along; "
+        + "with the region on the right, more of them start than end at 0,0",
     ),
     (dot_without_rings + "region 3 'x'\n", "line 6: no border names region 3"),
     (

@@ -316,8 +316,10 @@ fn Document.join(self, region: RegionId, sides: [Side]) -> List<Ring> {
       if are_rings_of(own, list, region) { joining.is_joining(own, by_number, list) }
     }
 
+    loose_start = joining.loose_start(by_number, @shapes.borders)
     problem = "region {region}'s borders don't join up: border {@number_of(dead_end.side)} "
-      + "leads to {dead_end.point}, and none is left to go on along"
+      + "leads to {dead_end.point}, and none is left to go on along; "
+      + "with the region on the right, more of them start than end at {loose_start}"
     fail Error { line: @ringless[region], problem }
   }
 
