@@ -707,3 +707,25 @@ test "an unclosed loop without rings is reported at both of its ends" with scena
       + "along; with the region on the right, more of them start than end at 1,2",
   )
 }
+
+test "an edge that two borders draw is reported with both of their lines" with scenarios {
+  shapes = """
+    border 2 left 1 right 2 points 1,1 3,1 3,2 1,2 1,1
+    border 3 left 1 right 3 points 3,1 4,1 4,2 3,2 3,1
+    region 1 '.'
+    region 2 '#'
+    region 3 'o'
+
+    """
+  expect_refusal(
+    bare_sea + shapes,
+    "line 4: the edge from 3,2 to 3,1 is drawn twice: it's already on border 2, on line 3",
+  )
+}
+
+test "a border that runs over its own edge is the only one named" with scenarios {
+  expect_refusal(
+    bare_sea + "border 2 left 1 right 2 points 1,1 4,1 4,2 1,2 1,1 2,1\n",
+    "line 3: the edge from 1,1 to 2,1 is drawn twice: border 2 runs over its own edge",
+  )
+}
