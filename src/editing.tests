@@ -110,24 +110,36 @@ fn Canvas.grid(self) -> Text? {
   @rows.map(row => row.map(cell => cell[0].label).utf8_lossy() + "\n").join("")
 }
 
-// Returns none for an open ring, or an edge that's drawn twice.
-fn painted(lines: [List<Text>]) -> Canvas? {
-  (width, height) = (number(lines[0][1]), number(lines[0][2]))
-  var borders = Map<Int, List<Spot>>(), edges = Set<(Spot, Spot)>()
-  for line in lines.filter(line => line[0] == "border") {
+// The border on `line` goes along an edge that the one on `earlier_line` has drawn. Lines count
+// from 1, and the two may be the same.
+data Repeat { line: Int, earlier_line: Int, from: Spot, to: Spot }
+
+fn first_repeat(lines: [List<Text>]) -> Repeat? {
+  var drawn_on = Map<(Spot, Spot), Int>()
+  for index, line in lines {
+    if line[0] != "border" { continue }
     spots = spots_of(line)
     for at in 1..spots.size {
-      edge = if spots[at - 1] < spots[at] {
-        (spots[at - 1], spots[at])
-      } else {
-        (spots[at], spots[at - 1])
+      (from, to) = (spots[at - 1], spots[at])
+      if (drawn_on.get((from, to)) else drawn_on.get((to, from))) is some(earlier_line) {
+        return Repeat { line: index + 1, earlier_line, from, to }
       }
 
-      if edges.has(edge) { return none }
-      edges.add(edge)
+      drawn_on[(from, to)] = index + 1
     }
+  }
 
-    borders[number(line[1])] = spots
+  none
+}
+
+// Returns none for an open ring, or an edge that's drawn twice.
+fn painted(lines: [List<Text>]) -> Canvas? {
+  if first_repeat(lines) is not none { return none }
+
+  (width, height) = (number(lines[0][1]), number(lines[0][2]))
+  var borders = Map<Int, List<Spot>>()
+  for line in lines.filter(line => line[0] == "border") {
+    borders[number(line[1])] = spots_of(line)
   }
 
   var rows = List.filled(height, List.filled(width, List<Paint>()))
@@ -201,7 +213,7 @@ fn two_odd_lines(extent: Int, edit rng: random.Rng) -> (Int, Int) {
 
 fn words_of(line: Str) -> List<Text> { line.words().map(word => "{word}") }
 
-type Outcome = unchanged | changed | bad_lines | dead_end | gap | conflict
+type Outcome = unchanged | changed | bad_lines | shared_edge | own_edge | dead_end | gap | conflict
 
 // Checks that what the error says of a cell is so, and that the fault is there or next to it.
 fn check_error(error: filling.Error, canvas: Canvas?) -> Outcome {
@@ -252,11 +264,26 @@ fn check_dead_end(line: [Text], problem: Str, lines: [List<Text>]) {
   expect loose_starts.any(((x, y)) => problem.ends_with(" start than end at {x},{y}"))
 }
 
+// Checks that the message names the edge, and each border that draws it.
+fn check_repeat(message: Str, repeat: Repeat, lines: [List<Text>]) -> Outcome {
+  Repeat { line, earlier_line, from, to } = repeat
+  edge = "line {line}: the edge from {from.0},{from.1} to {to.0},{to.1} is drawn twice"
+  border = "border {lines[earlier_line - 1][1]}"
+  if earlier_line == line {
+    expect message == "{edge}: {border} runs over its own edge"
+    return :own_edge
+  }
+
+  expect message == "{edge}: it's already on {border}, on line {earlier_line}"
+  :shared_edge
+}
+
 fn check_edit(lines: [List<Text>], unedited: Str) -> Outcome {
   canvas = painted(lines)
   expected = canvas?.grid()
   shapes = reading.read(text_of(lines)) catch e {
     expect canvas is none
+    if first_repeat(lines) is some(repeat) { return check_repeat(e.message(), repeat, lines) }
     if not e.problem.contains("don't join up") { return :bad_lines }
     check_dead_end(lines[e.line - 1], e.problem, lines)
     return :dead_end
