@@ -58,7 +58,8 @@
 - `fill` doesn't ask that edited outlines be what `trace` would print: a region may be in pieces, and
   neighbors may share a label.
 - `fill` goes by a ring's direction, and doesn't check the words `outer` and `hole`.
-- An edge that's drawn twice is reported on the later of its lines, which may not be the edited one.
+- An edge that's drawn twice is reported on the later of its lines, with the earlier border's number
+  and line. If one border runs over its own edge, the message says so, and names no other.
 - `svg` takes time and memory of the same order as `fill`.
 - In the SVG, a ring starts at the leftmost of its topmost points, keeps its direction, and has a
   point only where it turns. `Z` draws its last side. A path has its rings in the order written,

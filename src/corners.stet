@@ -5,14 +5,6 @@ import ./steps { Edge, Heading, Point, Step }
 
 pub type Error = slanted(from: Point, to: Point) | repeated(Step)
 
-pub fn Error.message(self) -> Text {
-  match self {
-    :slanted(from, to) => "the line from {from} to {to} is slanted"
-    :repeated(step) =>
-      "the edge from {step.start()} to {step.end()} is on more than one border, or twice on one"
-  }
-}
-
 pub spec fn is_unbroken(path: [Step]) -> Bool {
   path.size > 0 and every at in 1..path.size { path[at].start() == path[at - 1].end() }
 }

@@ -5,7 +5,7 @@ import ./grid { Cell, Coordinate, Grid }
 import ./picture { Label, Picture }
 import ./priority { Priority }
 import ./regions { RegionId, RegionMap, outside, region_at, region_name, shows }
-import ./steps { Edge, Step }
+import ./steps { Edge, Step, edge_name }
 import ./tracing { Shapes, depicts }
 
 pub type Error =
@@ -18,7 +18,7 @@ pub type Error =
 
 pub fn Error.message(self) -> Text {
   match self {
-    :stored_twice(step) => corners.Error.repeated(step).message()
+    :stored_twice(step) => "{edge_name(step)} is drawn twice"
     :same_sides(step) => "{edge_name(step)} has the same region on both sides"
     :no_border(step) => "{edge_name(step)} is between two regions, but on no border"
     :gap(cell) => "cell {cell.x},{cell.y} is in no region"
@@ -27,8 +27,6 @@ pub fn Error.message(self) -> Text {
     :no_label(region) => "{region_name(region)} has no label"
   }
 }
-
-fn edge_name(step: Step) -> Text { "the edge from {step.start()} to {step.end()}" }
 
 // The regions that a border names at one of its edges, as that edge is walked forward. A vertical
 // edge then has its right on the west.

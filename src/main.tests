@@ -282,8 +282,10 @@ test "fill says what's wrong with an edit, and prints no grid" with scenarios {
   with_tool(() => {
     expect run_command("fill", input: island("1,1 2,1 2,2 1,2"))
       == refusal(1, "line 2: the ring is open: -20 ends at 1,1, but -20 starts at 1,2")
-    expect run_command("fill", input: island("1,1 5,1 5,2 1,2 1,1"))
-      == refusal(1, "line 5: the edge from 5,1 to 5,2 is on more than one border, or twice on one")
+    expect run_command("fill", input: island("1,1 5,1 5,2 1,2 1,1")) == refusal(
+      1,
+      "line 5: the edge from 5,1 to 5,2 is drawn twice: it's already on border 10, on line 4",
+    )
 
     // This island is inside out.
     expect run_command("fill", input: island("1,1 1,2 2,2 2,1 1,1"))

@@ -11,7 +11,7 @@ import ./picture { Label }
 import ./regions { RegionId, outside, region_name }
 import ./rings { Ring, Side, SideSet, is_ring_of, times_in }
 import ./spelling
-import ./steps { Edge, Point }
+import ./steps { Edge, Point, edge_name }
 import ./tracing { Shapes }
 import ./words { Error, Words }
 
@@ -433,13 +433,36 @@ fn Document.read_border(edit self, edit words: Words, edit drawn: Set<Edge>) {
 
   prove line.size >= 6 and words.remaining() == line[6..]
   points = @read_points(edit words)
-  path = corners.to_path(points, edit drawn) catch e { fail words.error(e.message()) }
+  path = corners.to_path(points, edit drawn) catch e { fail words.error(@path_problem(number, e)) }
   if path.is_empty() {
     fail words.error("border {number} needs two different points")
   }
 
   @border_places[number] = BorderPlace { index: @shapes.borders.size, line: words.line }
   @shapes.borders.push(Border { left, right, steps: path })
+}
+
+// Says what's wrong with the path of the border that's being read.
+fn Document.path_problem(self, number: Number, error: corners.Error) -> Text {
+  match error {
+    :slanted(from, to) => "the line from {from} to {to} is slanted"
+    :repeated(step) => "{edge_name(step)} is drawn twice: " + match @border_along(step.edge()) {
+      some((earlier, place)) => "it's already on border {earlier}, on line {place.line}"
+      none => "border {number} runs over its own edge"
+    }
+  }
+}
+
+// Only a refusal needs this, so it searches, and a sound file doesn't pay to keep each edge's
+// border.
+fn Document.border_along(self, edge: Edge) -> (Number, BorderPlace)? {
+  for number, place in @border_places {
+    if @shapes.borders[place.index].steps.any(step => step.edge() == edge) {
+      return (number, place)
+    }
+  }
+
+  none
 }
 
 fn Document.read_points(self, edit words: Words) -> List<Point> {

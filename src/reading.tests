@@ -82,9 +82,10 @@ test "a border follows the grid's lines" {
 }
 
 test "an edge is drawn once, whichever way it goes" {
-  twice = "is on more than one border, or twice on one"
-  expect problem("1,0 1,1", "1,0 1,1 1,0") == "line 3: the edge from 1,1 to 1,0 {twice}"
-  expect problem("1,0 0,0 0,1 1,1", "1,0 1,1") == "line 4: the edge from 1,0 to 1,1 {twice}"
+  expect problem("1,0 1,1", "1,0 1,1 1,0")
+    == "line 3: the edge from 1,1 to 1,0 is drawn twice: border 2 runs over its own edge"
+  expect problem("1,0 0,0 0,1 1,1", "1,0 1,1")
+    == "line 4: the edge from 1,0 to 1,1 is drawn twice: it's already on border 2, on line 3"
 }
 
 test "a region's rings are closed, and have each of its borders once" {

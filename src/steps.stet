@@ -56,6 +56,8 @@ pub fn Step.start(self) -> Point {
 
 pub fn Step.end(self) -> Point { @reversed().start() }
 
+pub fn edge_name(step: Step) -> Text { "the edge from {step.start()} to {step.end()}" }
+
 pub fn Step.right_cell(self) -> Cell {
   match @heading {
     :east | :north => Cell { x: @x, y: @y }
