@@ -731,3 +731,11 @@ test "a border that runs over its own edge is the only one named" with scenarios
     "line 3: the edge from 1,1 to 2,1 is drawn twice: border 2 runs over its own edge",
   )
 }
+
+test "a forgotten region line is reported as that, with or without other rings" with scenarios {
+  region = each("region 1 '.'", "region 1 '.' outer +1 hole -2")
+  expect_refusal(
+    bare_sea + "border 2 left 1 right 2 points 1,1 4,1 4,2 1,2 1,1\n{region}\n",
+    "line 3: border 2 names region 2, but there's no line for that region",
+  )
+}
