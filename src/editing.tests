@@ -295,14 +295,18 @@ fn check_edit(lines: [List<Text>], unedited: Str) -> Outcome {
   if expected == unedited { :unchanged } else { :changed }
 }
 
-fn check_edits(seed: u64) -> Set<Outcome> {
-  sample = model.random_sample(seed)
-  (width, height) = (sample.width(), sample.height())
+fn traced_lines(sample: model.Sample) -> List<List<Text>> {
   var output = List<u8>()
   traced = tracing.trace(picture.parse(sample.text()), priority.parse(sample.priority))
   writing.write(traced, line => output.extend(line))
   text = output.utf8_lossy()
-  original = text.lines().filter(line => not line.is_empty()).map(line => words_of(line))
+  text.lines().filter(line => not line.is_empty()).map(line => words_of(line))
+}
+
+fn check_edits(seed: u64) -> Set<Outcome> {
+  sample = model.random_sample(seed)
+  (width, height) = (sample.width(), sample.height())
+  original = traced_lines(sample)
   expect painted(original)?.grid() == sample.text()
 
   var rng = random.new(seed), outcomes = Set<Outcome>()
@@ -336,4 +340,40 @@ test "the edits reach every outcome" {
   var outcomes = Set<Outcome>()
   for seed in 0..20 { outcomes.add_all(check_edits(u64(seed))) }
   expect outcomes == Set.of(Outcome.all)
+}
+
+// Returns the refusal for the first border whose region has no line, or has rings that lack it.
+fn first_omission(lines: [List<Text>]) -> Text? {
+  for index, line in lines {
+    if line[0] != "border" { continue }
+    for (region, side) in [(line[5], "+{line[1]}"), (line[3], "-{line[1]}")] {
+      if region == "outside" { continue }
+      start = "line {index + 1}: border {line[1]} names region {region}, but"
+      own = lines.first_where(other => other[0] == "region" and other[1] == region)
+        else return "{start} there's no line for that region"
+      if own.size > 5 and not own.has(side) { return "{start} isn't in any ring of that region" }
+    }
+  }
+
+  none
+}
+
+test "whatever lines and holes are forgotten, the refusal says which is missing" (seed: u64) {
+  var rng = random.new(seed), lines = traced_lines(model.random_sample(seed))
+  if each(false, true) { leave_out_rings(edit lines, edit rng) }
+  if each(false, true) {
+    lines.retain(line => line[0] != "region" or rng.below(3) > 0)
+  }
+
+  for edit line in lines {
+    if line.find("hole") is some(at) and rng.below(2) == 0 { line.truncate(at) }
+  }
+
+  rng.shuffle(edit lines[1..])
+  _ = reading.read(text_of(lines)) catch e {
+    expect first_omission(lines) == e.message()
+    return
+  }
+
+  expect first_omission(lines) is none
 }
