@@ -55,6 +55,8 @@
   touches itself, its rings may be divided differently from those that `trace` prints.
 - A region without rings is refused on its own line, if its borders don't join up or none names it.
   Faults in written rings are reported first.
+- A border that names a region with no line is refused on the border's line, and the message says
+  that the region has no line, whether or not other regions have rings.
 - `fill` doesn't ask that edited outlines be what `trace` would print: a region may be in pieces, and
   neighbors may share a label.
 - `fill` goes by a ring's direction, and doesn't check the words `outer` and `hole`.

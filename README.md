@@ -200,8 +200,9 @@ mostly only tested, so a whole trip through `trace` and `fill`, or to an SVG, re
 - That `fill` refuses an edit only for a fault that its rings have. Random edits are compared with a
   model that paints the rings.
 - The wording of errors, the places that they name, and the exit codes. The same model checks the
-  cell that's named for a gap or an overlap, the line and points for borders that don't join up, and
-  the borders and lines for an edge that's drawn twice.
+  cell that's named for a gap or an overlap, the line and points for borders that don't join up, the
+  borders and lines for an edge that's drawn twice, and whether it's a region's line or one of its
+  rings that's missing.
 - That an outline file from before corners of three labels could connect fills to the same grid.
 - That borders which repeat edges can't make `fill` use more memory than the grid and the file need.
 - That a long priority list doesn't slow tracing down.

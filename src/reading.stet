@@ -617,7 +617,13 @@ fn Document.check_all_used(self, used: SideSet) {
       side = Side { border: place.index, is_reversed }
       region = side.region(@shapes.borders)
       if region != outside and not used.has(side) and not @ringless.has(region) {
-        problem = "border {number} names region {region}, but isn't in any ring of that region"
+        problem = "border {number} names region {region}, but "
+          + if @shapes.labels.has(region) {
+            "isn't in any ring of that region"
+          } else {
+            "there's no line for that region"
+          }
+
         fail Error { line: place.line, problem }
       }
     }

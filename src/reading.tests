@@ -94,7 +94,7 @@ test "a region's rings are closed, and have each of its borders once" {
   expect problem("-3 +2", "-3 +2 hole -3 +2") == "line 5: -3 is used twice"
   expect problem("-3 +2", "-3") == "line 5: the ring is open: -3 ends at 1,0, but -3 starts at 1,1"
   expect problem("\nregion 2 'b' area 1 outer +1 -2", "")
-    == "line 2: border 1 names region 2, but isn't in any ring of that region"
+    == "line 2: border 1 names region 2, but there's no line for that region"
 }
 
 test "a region's line has all of its rings or none" {
