@@ -1,8 +1,7 @@
 # Notes
 
 ## Open questions about the spec
-- Rings that are worked out come "in the order of their first borders". Is that by number, or by
-  place in the file? I went by number, since going by place would break rule 11.
+None.
 
 ## Rules that must always hold
 1. Filling the outlines gives me my grid back, cell for cell.
@@ -24,6 +23,8 @@
 13. A file with all of its rings written gives the same output as before they could be left out.
 14. No option that I give is silently dropped.
 15. What a refusal says of a line, border, point or label is true of my file.
+16. With each option given once, whatever was accepted before repeats were refused gives the same
+    output, as fast and in as little memory.
 
 ## Other rules
 - A listed label beats an unlisted one. The list may name labels that the grid lacks, but none twice.

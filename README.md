@@ -160,6 +160,8 @@ mostly only tested, so a whole trip through `trace` and `fill`, or to an SVG, re
   region that it names. That doesn't apply to a region that leaves its rings out.
 - Such a region is accepted just when valid rings could have been written for it, and the rings that
   it's given are valid.
+- If its borders don't join up, more of them end than start at the first point that's worked out for
+  the message, and more start than end at the second.
 - Leaving out the rings of any regions, in a file that fills, doesn't change its grid. Reading the
   shortened lines is only tested.
 - Once its rings are accepted, a file fills just when every cell is in a region that has a label,
