@@ -29,3 +29,15 @@ redraw() {
 refill many_regions 700 700 'int(rand() * 4)'
 redraw many_holes 1001 1001 'x % 2 * (y % 2)'
 redraw long_ring 300000 2 'y * (1 + x % 2)'
+
+# Takes a sed script that spoils the last file, and a pattern for the refusal.
+refuse() {
+  sed "$1" ringless > spoiled
+  code=0
+  timeout 60 "$PROGRAM" fill spoiled > printed 2> refusal || code=$?
+  [ "$code" = 1 ] && [ ! -s printed ] && grep -q "$2" refusal || { cat refusal; exit 1; }
+}
+
+# Region 1 is the top row, with 300,000 borders below it. Border 1 is the last to be read.
+refuse '/^border .* 1 right .* points 150000,1 150001,1$/d' 'leads to 150000,1, .* end at 150001,1$'
+refuse '$a border 9999999 left 1 right 2 points 0,1 1,1' "it's already on border 1, on line [0-9]*$"
