@@ -47,13 +47,15 @@ With `--priority '.#'`, the dots outrank the diamond, which is then four separat
   are the regions that you'd have beside you if you walked its points on screen.
 - A **region** is indented under the innermost region that surrounds it. Its area is the number of
   its own cells. It has one `outer` ring and a ring for each `hole`. A ring lists borders end to
-  end, `+` forward and `-` backward, so that the region is always on the right.
+  end, `+` forward and `-` backward, so that the region is always on the right. Regions are numbered
+  in the reading order of their first cells.
 
 ## Editing and filling
 You can move, add or remove points, change labels, and add or remove borders and regions, with any
 numbers and in any order. Lines have to stay horizontal or vertical. `fill` ignores areas and
-indents, so leave them as they are. It goes by a ring's direction, and doesn't check the words
-`outer` and `hole`. It refuses an open ring, a gap or an overlap, and says where.
+indents, so leave them as they are. A line's first ring has to be called `outer` and the rest
+`hole`, but their directions needn't match those words: `fill` goes by the direction. It refuses an
+open ring, a gap or an overlap, and says where.
 
     $ ./outline trace diamond.txt --priority '#' | sed "s/region 3 'o'/region 3 'x'/" | ./outline fill
     .....
