@@ -174,11 +174,42 @@ test "an outline breaks only where a higher label touches it" with scenarios {
   )
 }
 
+test "a quote, a dash and a space are labels, in a file with a mark and CR LF" with scenarios {
+  outlines = """
+    size 3 2
+
+    border 1 left outside right 2 points 1,0 2,0
+    border 2 left 2 right 1 points 1,0 1,1
+    border 3 left 1 right outside points 1,0 0,0 0,1
+    border 4 left outside right 3 points 2,0 3,0 3,1
+    border 5 left 3 right 2 points 2,0 2,1 3,1
+    border 6 left 1 right 4 points 0,1 1,1
+    border 7 left 4 right outside points 0,1 0,2 1,2
+    border 8 left 2 right 5 points 1,1 2,1 2,2
+    border 9 left 5 right 4 points 1,1 1,2
+    border 10 left outside right 2 points 3,1 3,2 2,2
+    border 11 left 5 right outside points 1,2 2,2
+
+    region 1 ''' area 1 outer -3 +2 -6
+    region 2 '-' area 2 outer +1 +5 +10 -8 -2
+    region 3 ' ' area 1 outer +4 -5
+    region 4 ' ' area 1 outer +6 +9 -7
+    region 5 ''' area 1 outer +8 -11 -9
+
+    """
+  with_tool(() => {
+    scenarios.write_file("grid.txt", "\u{feff}'- \r\n '-\r\n")
+    expect run_command(`trace grid.txt "--priority=-'"`) == CommandResult { stdout: outlines }
+  })
+}
+
 test "trace says what's wrong with its input" with scenarios {
   with_tool(() => {
     expect run_command("trace") == refusal(1, "line 1 has no cells")
     expect run_command("trace", input: "ab\na\n")
       == refusal(1, "line 2 has 1 cell, but line 1 has 2")
+    expect run_command("trace", input: "ab\nab\n\n")
+      == refusal(1, "line 3 has 0 cells, but line 1 has 2")
     expect run_command("trace", input: "a\tb\n")
       == refusal(1, "line 1, column 2: U+0009 is invisible, so it can't be a label")
     expect run_command("trace", input: [0xff]) == refusal(1, "the input isn't UTF-8")
@@ -629,6 +660,35 @@ test "holes and separate pieces get rings, in the order of their borders' number
   expect_output("svg", "size 5 3\n{lines}\nregion 1 '.'\nregion 2 'o'\n", svg_tag(5, 3) + drawing)
 }
 
+test "a region that touches itself gets rings by border number, and not by line" with scenarios {
+  outlines = """
+    size 3 3
+    region 3 'c'
+    region 2 'b'
+    region 1 'a'
+    border 5 left 1 right outside points 3,2 3,0 0,0 0,3 2,3
+    border 4 left outside right 3 points 3,2 3,3 2,3
+    border 3 left 1 right 2 points 2,2 1,2 1,1 2,1 2,2
+    border 2 left 3 right 1 points 2,2 2,3
+    border 1 left 1 right 3 points 2,2 3,2
+
+    """
+  drawing = """
+      <g data-label="a" fill="#f304d9">
+        <path id="region-1" d="M0 0H3V2H2V3H0Z M1 1V2H2V1Z"/>
+      </g>
+      <g data-label="b" fill="#913c52">
+        <path id="region-2" d="M1 1H2V2H1Z"/>
+      </g>
+      <g data-label="c" fill="#2f73cb">
+        <path id="region-3" d="M2 2H3V3H2Z"/>
+      </g>
+    </svg>
+
+    """
+  expect_output("svg", outlines, svg_tag(3, 3) + drawing)
+}
+
 test "faults are still found when rings are left out" with scenarios {
   (input, problem) = each(
     (
@@ -726,8 +786,9 @@ test "an edge that two borders draw is reported with both of their lines" with s
 }
 
 test "a border that runs over its own edge is the only one named" with scenarios {
+  regions = each("", "region 1 '.'\nregion 2 '#'\n")
   expect_refusal(
-    bare_sea + "border 2 left 1 right 2 points 1,1 4,1 4,2 1,2 1,1 2,1\n",
+    bare_sea + "border 2 left 1 right 2 points 1,1 4,1 4,2 1,2 1,1 2,1\n{regions}",
     "line 3: the edge from 1,1 to 2,1 is drawn twice: border 2 runs over its own edge",
   )
 }
@@ -738,4 +799,37 @@ test "a forgotten region line is reported as that, with or without other rings" 
     bare_sea + "border 2 left 1 right 2 points 1,1 4,1 4,2 1,2 1,1\n{region}\n",
     "line 3: border 2 names region 2, but there's no line for that region",
   )
+}
+
+test "an open ring that's written is reported before one that's left out" with scenarios {
+  expect_refusal(
+    bare_sea
+      + "border 2 left 1 right 2 points 1,1 4,1 4,2 1,2\nregion 1 '.'\nregion 2 '#' outer +2\n",
+    "line 5: the ring is open: +2 ends at 1,2, but +2 starts at 1,1",
+  )
+}
+
+test "a line's first ring has to be called outer" with scenarios {
+  shapes = """
+    border 2 left 1 right 2 points 1,1 4,1 4,2 1,2 1,1
+    region 1 '.' hole -2 outer +1
+    region 2 '#'
+
+    """
+  expect_refusal(bare_sea + shapes, `line 4: expected "outer", but found "hole"`)
+}
+
+test "an island without rings is refused if it's inside out" with scenarios {
+  expect_refusal(
+    bare_sea + "border 2 left 1 right 2 points 1,1 1,2 4,2 4,1 1,1\nregion 1 '.'\nregion 2 '#'\n",
+    "cell 0,1 is in region 1, but a border beside it puts it in region 2",
+  )
+}
+
+test "a palette's label with no closing quote isn't blamed on the tab after it" with scenarios {
+  problem = `line 1: expected one character in quotes, such as 'a', but found "'."`
+  with_tool(() => {
+    expect svg_with_palette("'.\tnone\n", bare_sea + "region 1 '.'\n")
+      == refusal(2, "--palette: \"colors.txt\": {problem}")
+  })
 }
