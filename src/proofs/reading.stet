@@ -1,6 +1,44 @@
 // Why a file's rings stay sound when some are left out.
 part of reading
 
+// This is `full` with the rings of some more regions left out.
+spec fn Document.abridges(self, full: Document) -> Bool {
+  @shapes == full.shapes
+    and @border_places == full.border_places
+    and @rings == full.rings.filter(ring => not @ringless.has(ring.region))
+    and (every region, _ in full.ringless { @ringless.has(region) })
+    and every region, _ in @ringless {
+      full.ringless.has(region) or any ring in full.rings { ring.region == region }
+    }
+}
+
+// Leaving out the rings of any regions gives the same shapes, which are all that `fill` is given.
+pub proof fn rings_can_be_left_out(text: Str, shorter: Str) {
+  claim if read_outlines(text) returns _ {
+    if parse(text) returns full {
+      if parse(shorter) returns abridged {
+        if abridged.abridges(full) { read(shorter) == read(text) }
+      }
+    }
+  }
+
+  prove every outlines: Outlines {
+    every full: Document {
+      every abridged: Document {
+        if outlines.shapes == full.shapes
+            and full.has_sound_rings()
+            and full.is_joinable()
+            and abridged.abridges(full) {
+          abridged.has_sound_rings() and abridged.is_joinable()
+        }
+      }
+    }
+  } by {
+    stays_sound(full, abridged)
+    stays_joinable(full, abridged, outlines)
+  }
+}
+
 proof fn stays_sound(full: Document, abridged: Document) {
   require full.has_sound_rings(), abridged.abridges(full)
   claim abridged.has_sound_rings()
