@@ -94,22 +94,28 @@ pub fn read(text: Str) -> Shapes {
 
   claim if parse(text) fails { fails }
 
-  document = parse(text)
-  document.check_rings()
-  _ = document.joined_rings()
+  // Filling goes by the borders, and has no use for rings. The left-out ones were joined only to
+  // refuse a region whose borders don't join up.
+  (document, _) = parse_and_check(text)
   document.shapes
 }
 
-// Reads as `read` does, and keeps the rings, which filling has no use for.
+// Reads as `read` does, and keeps the rings for drawing.
 pub fn read_outlines(text: Str) -> Outlines {
   claim never panics
   claim terminates
   claim if read(text) returns shapes { succeeds and result.shapes == shapes }
   claim if read(text) fails { fails }
 
-  document = parse(text)
-  document.check_rings()
-  var by_region = document.joined_rings()
+  var (document, by_region) = parse_and_check(text)
   document.add_written_rings(edit by_region)
   Outlines { shapes: take document.shapes, rings: by_region }
+}
+
+// Returns the document, and the rings that were joined for the regions that leave them out.
+fn parse_and_check(text: Str) -> (Document, Map<RegionId, List<Ring>>) {
+  document = parse(text)
+  document.check_rings()
+  joined = document.joined_rings()
+  (document, joined)
 }
