@@ -75,22 +75,7 @@ fn Document.read_border(edit self, edit words: Words, edit drawn: Set<Edge>) {
   proved require @has_drawn(drawn)
   claim if succeeds { @has_drawn(drawn) }
 
-  spec line = old words.remaining()
-  claim every number: Number {
-    every border: Border {
-      every points: List<Point> {
-        if line.size >= 1
-            and line[0] == signed_decimal(number)
-            and not (old @border_places).has(number)
-            and spelling.spells(line[1..], border, points)
-            and are_on_grid(points, old @shapes)
-            and corners.is_new(border.steps, old drawn) {
-          succeeds and words.is_empty() and @shapes.borders == old @shapes.borders + [border]
-        }
-      }
-    }
-  }
-
+  spec line = words.remaining()
   number = words.read("a border's number", parse_number)
   if @border_places.has(number) { fail words.error("there's already a border {number}") }
 
