@@ -92,9 +92,7 @@ spec fn net_count(sides: [Side], along: Side?) -> Int {
 proof fn has_step(list: [Border], map: RegionMap, step: Step) {
   require describes(list, map), list.size <= Size.max_items(), step.heading is :south
   claim if side_with(list, step) is some(side) {
-    side.is_in(list)
-      and side.region(list) == right_of(map, step)
-      and side.opposite().region(list) == left_of(map, step)
+    side.is_of(list, right_of(map, step)) and side.opposite().region(list) == left_of(map, step)
   } else {
     not divides(map, step)
   }

@@ -1,19 +1,10 @@
 // Works out a region's rings from its borders, for a line that leaves them out.
 import ./borders { Border }
-import ./rings { Ring, Side, times_in }
+import ./rings { Ring, Side, is_chain, is_closed, times_in }
 import ./steps { Point }
 
 // The side ends at this point, and none is left to go on along.
 pub data DeadEnd { side: Side, point: Point }
-
-// Each side starts where the one before it ends.
-pub spec fn is_chain(sides: [Side], list: [Border]) -> Bool {
-  sides.size > 0 and every at in 1..sides.size { sides[at].start(list) == sides[at - 1].end(list) }
-}
-
-pub spec fn is_closed(ring: [Side], list: [Border]) -> Bool {
-  is_chain(ring, list) and ring[0].start(list) == ring[ring.size - 1].end(list)
-}
 
 // The rings are closed, and have just these sides.
 pub spec fn is_joining(joined: [Ring], sides: [Side], list: [Border]) -> Bool {

@@ -2,22 +2,19 @@
 import ./borders { Border }
 import ./corners { is_unbroken }
 import ./grid { Cell }
-import ./rings { Side, is_ring_of, winding_of }
+import ./rings { Side, is_closed, winding_of }
 import ./steps { Point, Step }
 import ./winding
 
-// The sides make a ring, and their borders have no breaks.
-pub spec fn is_closed(ring: [Side], list: [Border]) -> Bool {
-  (every border in list { is_unbroken(border.steps) })
-    and ring.size > 0
-    and ring[0].is_in(list)
-    and is_ring_of(ring, list, ring[0].region(list))
+// Each side's border is in the list, and has no breaks.
+pub spec fn are_unbroken(sides: [Side], list: [Border]) -> Bool {
+  every side in sides { side.is_in(list) and is_unbroken(list[side.border].steps) }
 }
 
 // Returns each point where the ring turns. The list starts and ends at the leftmost of its topmost
 // points, where any ring has to turn.
 pub fn of_ring(ring: [Side], list: [Border]) -> List<Point> {
-  proved require is_closed(ring, list)
+  proved require is_closed(ring, list), are_unbroken(ring, list)
   claim never panics
   claim terminates
   claim result.size >= 2 and result[0] == result[result.size - 1] and corners.has_no_slant(result)
@@ -45,7 +42,7 @@ spec fn is_loop(path: [Step]) -> Bool {
 }
 
 fn steps_around(ring: [Side], list: [Border]) -> List<Step> {
-  proved require is_closed(ring, list)
+  proved require is_closed(ring, list), are_unbroken(ring, list)
   claim never panics
   claim terminates
   claim is_loop(result)

@@ -47,17 +47,17 @@ WrittenSide is Shown {
 // A file's shapes, and each region's rings in the order that they're written or joined.
 pub type Outlines { pub readonly shapes: Shapes, pub readonly rings: Map<RegionId, List<Ring>> }
   claim every border in @shapes.borders { corners.is_unbroken(border.steps) }
-  claim are_closed(@rings, @shapes)
+  claim are_under_owners(@rings, @shapes)
 
   // Each side of each border is once in the rings of the region that it names, and in no others.
   claim every region: Number {
     every side: Side {
-      times_in(@rings.get(region) else [], side)
-        == Int(side.is_in(@shapes.borders) and side.region(@shapes.borders) == region)
+      times_in(@rings.get(region) else [], side) == Int(side.is_of(@shapes.borders, region))
     }
   }
 
-spec fn are_closed(by_region: Map<RegionId, List<Ring>>, shapes: Shapes) -> Bool {
+// Each ring is listed under its own region, and that region has a label.
+spec fn are_under_owners(by_region: Map<RegionId, List<Ring>>, shapes: Shapes) -> Bool {
   every region, list in by_region {
     shapes.labels.has(region) and every ring in list { is_ring_of(ring, shapes.borders, region) }
   }
@@ -72,7 +72,7 @@ spec fn Document.are_grouped(
 ) -> Bool {
   every region: Number {
     every side: Side {
-      is_own = side.is_in(@shapes.borders) and side.region(@shapes.borders) == region
+      is_own = side.is_of(@shapes.borders, region)
       times_in(by_region.get(region) else [], side)
         == if is_own { Int(@ringless.has(region)) + @times_used(written, side) } else { 0 }
     }

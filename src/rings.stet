@@ -48,13 +48,24 @@ pub spec fn Side.start(self, list: [Border]) -> Point? {
 
 pub spec fn Side.end(self, list: [Border]) -> Point? { @opposite().start(list) }
 
-// Each side has the region on its right, and starts where the one before it ends. The first starts
-// where the last ends.
+// The side's border is in the list, and has the region on this side.
+pub spec fn Side.is_of(self, list: [Border], region: Int) -> Bool {
+  @is_in(list) and @region(list) == region
+}
+
+// Each side starts where the one before it ends.
+pub spec fn is_chain(sides: [Side], list: [Border]) -> Bool {
+  sides.size > 0 and every at in 1..sides.size { sides[at].start(list) == sides[at - 1].end(list) }
+}
+
+// The chain ends where it starts.
+pub spec fn is_closed(ring: [Side], list: [Border]) -> Bool {
+  is_chain(ring, list) and ring[0].start(list) == ring[ring.size - 1].end(list)
+}
+
+// The ring is closed, and has the region on its right all the way around.
 pub spec fn is_ring_of(ring: [Side], list: [Border], region: Int) -> Bool {
-  ring.size > 0
-    and (every side in ring { side.is_in(list) and side.region(list) == region })
-    and (every at in 1..ring.size { ring[at].start(list) == ring[at - 1].end(list) })
-    and ring[0].start(list) == ring[ring.size - 1].end(list)
+  is_closed(ring, list) and every side in ring { side.is_of(list, region) }
 }
 
 pub spec fn times_in(list: [Ring], side: Side) -> Int { list.sum(ring => ring.count_of(side)) }
@@ -67,9 +78,7 @@ pub spec fn Outline.times_used(self, side: Side) -> Int {
 pub spec fn Outline.is_complete(self, list: [Border], region: Int) -> Bool {
   is_ring_of(@outer, list, region)
     and (every hole in @holes { is_ring_of(hole, list, region) })
-    and every side: Side {
-      @times_used(side) == Int(side.is_in(list) and side.region(list) == region)
-    }
+    and every side: Side { @times_used(side) == Int(side.is_of(list, region)) }
 }
 
 pub spec fn Side.winding(self, list: [Border], cell: Cell) -> Int {
@@ -341,10 +350,8 @@ fn follow(terrain: Terrain, found: Borders, first: Side, edit used: SideSet) -> 
 
   var ring = List<Side>(), side = first
   while not used.has(side) {
-    invariant used.is_for(found.list.size) and is_chain(terrain, found, ring, region)
-    invariant side.is_in(found.list)
-      and side.region(found.list) == region
-      and not (old used).holds(side)
+    invariant used.is_for(found.list.size) and is_walk(terrain, found, ring, region)
+    invariant side.is_of(found.list, region) and not (old used).holds(side)
     invariant if ring.size == 0 {
       side == first
     } else {
@@ -364,7 +371,7 @@ fn follow(terrain: Terrain, found: Borders, first: Side, edit used: SideSet) -> 
     side = side_along(terrain, found, terrain.next_around(side.last_step(found.list)))
   }
 
-  proof chain_closes(terrain, found, ring, region)
+  proof walk_closes(terrain, found, ring, region)
   proof cycle_is_closed(terrain, found, ring, region)
   prove every each: Side {
     if each.is_in(found.list) and ring.has(next_side(terrain, found, each)) { ring.has(each) }

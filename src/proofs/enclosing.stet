@@ -47,8 +47,8 @@ proof fn side_jumps(terrain: Terrain, found: Borders, side: Side, step: Step) {
 }
 
 proof fn chain_jumps(terrain: Terrain, found: Borders, sides: [Side], step: Step) {
-  require is_ready(terrain, found), sides.size > 0, every side in sides { side.is_in(found.list) }
-  require every at in 1..sides.size { sides[at].start(found.list) == sides[at - 1].end(found.list) }
+  require is_ready(terrain, found), is_chain(sides, found.list)
+  require every side in sides { side.is_in(found.list) }
   decreases sides.size
 
   spec list = found.list

@@ -76,7 +76,7 @@ proof fn stays_joinable(full: Document, abridged: Document, outlines: Outlines) 
 
   spec list = full.shapes.borders
   prove every ring in full.rings { can_have_rings(list, ring.region) } by {
-    prove is_side_of(full.sides(ring)[0], list, ring.region)
+    prove full.sides(ring)[0].is_of(list, ring.region)
     prove are_rings_of(outlines.rings[ring.region], list, ring.region)
   }
 }

@@ -33,9 +33,9 @@ spec fn step_at(side: Side, list: [Border], at: Int) -> Step {
   if side.is_reversed { path[path.size - 1 - at].reversed() } else { path[at] }
 }
 
-// The sides are one region's, each leads to the next, and none is repeated.
-spec fn is_chain(terrain: Terrain, found: Borders, sides: [Side], region: Int) -> Bool {
-  (every side in sides { side.is_in(found.list) and side.region(found.list) == region })
+// The sides are one region's, in the order that tracing walks them, and none is repeated.
+spec fn is_walk(terrain: Terrain, found: Borders, sides: [Side], region: Int) -> Bool {
+  (every side in sides { side.is_of(found.list, region) })
     and (every at in 1..sides.size { sides[at] == next_side(terrain, found, sides[at - 1]) })
     and every side: Side { sides.count_of(side) <= 1 }
 }
@@ -44,7 +44,7 @@ spec fn is_cycle(terrain: Terrain, found: Borders, ring: [Side], region: Int) ->
   opaque
 
   ring.size > 0
-    and is_chain(terrain, found, ring, region)
+    and is_walk(terrain, found, ring, region)
     and ring[0] == next_side(terrain, found, ring[ring.size - 1])
 }
 
@@ -127,7 +127,7 @@ proof fn next_side_follows(terrain: Terrain, found: Borders, side: Side) {
   spec next = next_side(terrain, found, side)
   claim divides(terrain.map, side.last_step(list))
   claim next == side_of(terrain, found, terrain.leads_to(side.last_step(list)))
-  claim next.is_in(list) and next.region(list) == side.region(list)
+  claim next.is_of(list, side.region(list))
   claim next.first_step(list) == terrain.leads_to(side.last_step(list))
 
   unfold next_side(terrain, found, side)
@@ -158,9 +158,9 @@ proof fn sides_never_merge(terrain: Terrain, found: Borders, a: Side, b: Side) {
   step_of_side(terrain, found, b, found.list[b.border].steps.size - 1)
 }
 
-// A chain that meets itself does so at its start.
-proof fn chain_closes(terrain: Terrain, found: Borders, ring: [Side], region: Int) {
-  require is_ready(terrain, found), ring.size > 0, is_chain(terrain, found, ring, region)
+// A walk that meets itself does so at its start.
+proof fn walk_closes(terrain: Terrain, found: Borders, ring: [Side], region: Int) {
+  require is_ready(terrain, found), ring.size > 0, is_walk(terrain, found, ring, region)
   require ring.has(next_side(terrain, found, ring[ring.size - 1]))
 
   claim ring[0] == next_side(terrain, found, ring[ring.size - 1])

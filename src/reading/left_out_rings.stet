@@ -1,19 +1,15 @@
 // Joins rings for the regions whose lines leave them out.
 part of reading
 
-spec fn is_side_of(side: Side, list: [Border], region: Int) -> Bool {
-  side.is_in(list) and side.region(list) == region
-}
-
 spec fn are_sides_of(sides: [Side], list: [Border], region: Int) -> Bool {
-  every side: Side { sides.count_of(side) == Int(is_side_of(side, list, region)) }
+  every side: Side { sides.count_of(side) == Int(side.is_of(list, region)) }
 }
 
 // These rings would be sound if they were written on the region's line.
 spec fn are_rings_of(own: [Ring], list: [Border], region: Int) -> Bool {
   own.size > 0
     and (every ring in own { is_ring_of(ring, list, region) })
-    and every side: Side { times_in(own, side) == Int(is_side_of(side, list, region)) }
+    and every side: Side { times_in(own, side) == Int(side.is_of(list, region)) }
 }
 
 spec fn can_have_rings(list: [Border], region: Int) -> Bool {
@@ -32,7 +28,9 @@ fn Document.joined_rings(self) -> Map<RegionId, List<Ring>> {
   claim never panics
   claim terminates
   claim succeeds == @is_joinable()
-  claim if succeeds { are_closed(result, @shapes) and @are_grouped([], result) }
+  claim if succeeds {
+    are_under_owners(result, @shapes) and @are_grouped([], result)
+  }
 
   var by_region = Map<RegionId, List<Ring>>()
   if @ringless.is_empty() { return by_region }
@@ -77,7 +75,7 @@ fn Document.ringless_sides(self) -> Map<RegionId, List<Side>> {
       invariant every region, sides in by_region {
         every side: Side {
           sides.count_of(side) == Int(
-            is_side_of(side, @shapes.borders, region)
+            side.is_of(@shapes.borders, region)
               and 2 * side.border + Int(side.is_reversed) < 2 * border + at
           )
         }

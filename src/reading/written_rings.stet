@@ -71,7 +71,7 @@ fn Document.check_ring(self, ring: WrittenRing, edit used: SideSet) {
   var sides = List<Side>()
   for at, written in ring.sides {
     invariant used.is_for(list.size) and sides == @sides(ring)[..at]
-    invariant every side in sides { side.is_in(list) and side.region(list) == ring.region }
+    invariant every side in sides { side.is_of(list, ring.region) }
     invariant every side: Side {
       Int(used.holds(side)) == Int((old used).holds(side)) + sides.count_of(side)
     }
@@ -136,13 +136,13 @@ fn Document.check_all_used(self, used: SideSet) {
 
 fn Document.add_written_rings(self, edit by_region: Map<RegionId, List<Ring>>) {
   proved require every ring in @rings { is_ring_of(@sides(ring), @shapes.borders, ring.region) }
-  proved require are_closed(by_region, @shapes) and @are_grouped([], by_region)
+  proved require are_under_owners(by_region, @shapes) and @are_grouped([], by_region)
   claim never panics
   claim terminates
-  claim are_closed(by_region, @shapes) and @are_grouped(@rings, by_region)
+  claim are_under_owners(by_region, @shapes) and @are_grouped(@rings, by_region)
 
   for at, ring in @rings {
-    invariant are_closed(by_region, @shapes) and @are_grouped(@rings[..at], by_region)
+    invariant are_under_owners(by_region, @shapes) and @are_grouped(@rings[..at], by_region)
 
     prove every i, written in ring.sides { @sides(ring)[i] == @side(written) }
     sides = ring.sides.map(written => Side {
