@@ -5,7 +5,7 @@ import ./borders { Border, describes, divides, left_of, right_of, times_stored }
 import ./corners { is_unbroken, times_along }
 import ./filling
 import ./grid { Cell, Coordinate }
-import ./reading { Outlines }
+import ./reading { RingedShapes }
 import ./regions { RegionId, RegionMap, outside, region_at }
 import ./rings { Ring, Side, times_in, winding_of }
 import ./steps { Step }
@@ -13,38 +13,37 @@ import ./winding
 
 // How many times a region's rings go around the cell. `polygons.of_ring` claims that a ring's
 // polygon goes around it as often as the ring does.
-spec fn coats(outlines: Outlines, region: RegionId, cell: Cell) -> Int {
-  times_around(outlines.rings.get(region) else [], outlines.shapes.borders, cell)
+spec fn coats(ringed: RingedShapes, region: RegionId, cell: Cell) -> Int {
+  times_around(ringed.rings.get(region) else [], ringed.shapes.borders, cell)
 }
 
 // The owner's rings go once around the cell, and no other region's go around it at all.
-spec fn is_covered_by(outlines: Outlines, cell: Cell, owner: RegionId) -> Bool {
+spec fn is_covered_by(ringed: RingedShapes, cell: Cell, owner: RegionId) -> Bool {
   every region: RegionId {
-    if region != outside { coats(outlines, region, cell) == Int(region == owner) }
+    if region != outside { coats(ringed, region, cell) == Int(region == owner) }
   }
 }
 
-pub proof fn each_cell_is_covered_once(outlines: Outlines, cell: Cell) {
-  claim if filling.fill(outlines.shapes) returns cells {
+pub proof fn each_cell_is_covered_once(ringed: RingedShapes, cell: Cell) {
+  claim if filling.fill(ringed.shapes) returns cells {
     if cells.has(cell) {
       any owner: RegionId {
-        is_covered_by(outlines, cell, owner)
-          and outlines.shapes.labels.get(owner) == cells.get(cell)
+        is_covered_by(ringed, cell, owner) and ringed.shapes.labels.get(owner) == cells.get(cell)
       }
     }
   }
 
   prove every map: RegionMap {
-    if describes(outlines.shapes.borders, map) and map.has(cell) {
-      is_covered_by(outlines, cell, region_at(map, cell))
+    if describes(ringed.shapes.borders, map) and map.has(cell) {
+      is_covered_by(ringed, cell, region_at(map, cell))
     }
   } by {
     prove every region: RegionId {
       if region != outside {
-        coats(outlines, region, cell) == Int(region == region_at(map, cell))
+        coats(ringed, region, cell) == Int(region == region_at(map, cell))
       }
     } by {
-      rings_enclose(outlines, map, region, cell)
+      rings_enclose(ringed, map, region, cell)
     }
   }
 }
@@ -53,20 +52,20 @@ spec fn times_around(own: [Ring], list: [Border], cell: Cell) -> Int {
   own.sum(ring => winding_of(ring, list, cell))
 }
 
-proof fn rings_enclose(outlines: Outlines, map: RegionMap, region: RegionId, cell: Cell) {
-  require describes(outlines.shapes.borders, map), region != outside
+proof fn rings_enclose(ringed: RingedShapes, map: RegionMap, region: RegionId, cell: Cell) {
+  require describes(ringed.shapes.borders, map), region != outside
   require 0 <= cell.x <= map.width, 0 <= cell.y < map.height
   decreases map.width - cell.x
 
-  spec list = outlines.shapes.borders
-  spec own = outlines.rings.get(region) else []
+  spec list = ringed.shapes.borders
+  spec own = ringed.rings.get(region) else []
   claim times_around(own, list, cell) == Int(region_at(map, cell) == region)
 
   if cell.x == map.width {
     prove every side: Side { side.winding(list, cell) == 0 }
   } else {
     down = Step { x: Coordinate(cell.x + 1), y: Coordinate(cell.y), heading: :south }
-    rings_enclose(outlines, map, region, down.left_cell())
+    rings_enclose(ringed, map, region, down.left_cell())
     along = side_with(list, down)
     has_step(list, map, down)
     prove every side: Side {

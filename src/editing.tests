@@ -238,7 +238,7 @@ fn check_error(error: filling.Error, canvas: Canvas?) -> Outcome {
 
 fn seen_as_svg(text: Str) -> Text {
   var output = List<u8>()
-  svg.write(reading.read_outlines(text), palette.Palette {}, 1, line => output.extend(line))
+  svg.write(reading.read_with_rings(text), palette.Palette {}, 1, line => output.extend(line))
   viewer.grid_of(output.utf8_lossy())
 }
 

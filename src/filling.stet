@@ -8,6 +8,8 @@ import ./regions { RegionId, RegionMap, outside, region_at, region_name, shows }
 import ./steps { Edge, Step, edge_name }
 import ./tracing { Shapes, depicts }
 
+// A user never sees `stored_twice` or `no_label`, since the reader refuses those faults first, with
+// their lines. They stay because `fill` takes any Shapes, and claims to draw only sound ones.
 pub type Error =
   | stored_twice(Step)
   | same_sides(Step)

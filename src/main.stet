@@ -40,7 +40,7 @@ fn read_input(file: cli.FileOrDash?) -> Text {
   bytes.into_text() else fail Failure.invalid_input("the input isn't UTF-8")
 }
 
-fn print_outlines(file: cli.FileOrDash?, options: TraceOptions) {
+fn run_trace(file: cli.FileOrDash?, options: TraceOptions) {
   // What's written is the tracing of the grid that was read, by the priority list that was given.
   claim if succeeds { print_tracing returned _ }
   claim before print_tracing(written) {
@@ -65,7 +65,7 @@ fn print_tracing(traced: tracing.Tracing) {
   io.with_stdout(add => writing.write(traced, add)) catch e { fail lost_output(e) }
 }
 
-fn print_grid(file: cli.FileOrDash?) {
+fn run_fill(file: cli.FileOrDash?) {
   // Nothing is printed unless the rings and the shapes have both passed their checks.
   claim never uses Stdout except [io.with_stdout]
   claim before io.with_stdout(_) { reading.read returned _ and filling.fill returned _ }
@@ -89,13 +89,13 @@ fn read_palette(given: cli.File?) -> Palette {
   }
 }
 
-fn print_svg(file: cli.FileOrDash?, options: SvgOptions) {
+fn run_svg(file: cli.FileOrDash?, options: SvgOptions) {
   // Nothing is printed unless the outlines that were read have passed the checks that `fill` makes.
   claim never uses Stdout except [io.with_stdout]
   claim before io.with_stdout(_) {
     any read_input(_) returned text {
-      any reading.read_outlines(parsed) returned outlines {
-        parsed == text and any filling.fill(shapes) returned _ { shapes == outlines.shapes }
+      any reading.read_with_rings(parsed) returned ringed {
+        parsed == text and any filling.fill(shapes) returned _ { shapes == ringed.shapes }
       }
     }
   }
@@ -104,11 +104,11 @@ fn print_svg(file: cli.FileOrDash?, options: SvgOptions) {
 
   colors = read_palette(options.palette)
   input = read_input(file)
-  outlines = reading.read_outlines(input) catch e { fail Failure.invalid_input(e.message()) }
+  ringed = reading.read_with_rings(input) catch e { fail Failure.invalid_input(e.message()) }
 
   // Only filling finds a gap or an overlap.
-  _ = filling.fill(outlines.shapes) catch e { fail Failure.invalid_input(e.message()) }
-  io.with_stdout(add => svg.write(outlines, colors, options.scale, add)) catch e {
+  _ = filling.fill(ringed.shapes) catch e { fail Failure.invalid_input(e.message()) }
+  io.with_stdout(add => svg.write(ringed, colors, options.scale, add)) catch e {
     fail lost_output(e)
   }
 }
@@ -117,9 +117,9 @@ fn lost_output(error: io.Error) -> Failure { :write_failed("the output is incomp
 
 fn run(command: Command) {
   match command {
-    :trace(file, options) => print_outlines(file, options)
-    :fill(file) => print_grid(file)
-    :svg(file, options) => print_svg(file, options)
+    :trace(file, options) => run_trace(file, options)
+    :fill(file) => run_fill(file)
+    :svg(file, options) => run_svg(file, options)
   }
 }
 

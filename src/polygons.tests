@@ -2,9 +2,9 @@ import ./reading
 
 // Returns the points of each of a region's rings.
 fn polygons_of(region: Size, text: Str) -> List<Text> {
-  outlines = reading.read_outlines(text)
-  outlines.rings[region].map(ring => {
-    of_ring(ring, outlines.shapes.borders).map(point => "{point}").join(" ")
+  ringed = reading.read_with_rings(text)
+  ringed.rings[region].map(ring => {
+    of_ring(ring, ringed.shapes.borders).map(point => "{point}").join(" ")
   })
 }
 

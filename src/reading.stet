@@ -45,7 +45,7 @@ WrittenSide is Shown {
 }
 
 // A file's shapes, and each region's rings in the order that they're written or joined.
-pub type Outlines { pub readonly shapes: Shapes, pub readonly rings: Map<RegionId, List<Ring>> }
+pub type RingedShapes { pub readonly shapes: Shapes, pub readonly rings: Map<RegionId, List<Ring>> }
   claim every border in @shapes.borders { corners.is_unbroken(border.steps) }
   claim are_under_owners(@rings, @shapes)
 
@@ -101,7 +101,7 @@ pub fn read(text: Str) -> Shapes {
 }
 
 // Reads as `read` does, and keeps the rings for drawing.
-pub fn read_outlines(text: Str) -> Outlines {
+pub fn read_with_rings(text: Str) -> RingedShapes {
   claim never panics
   claim terminates
   claim if read(text) returns shapes { succeeds and result.shapes == shapes }
@@ -109,7 +109,7 @@ pub fn read_outlines(text: Str) -> Outlines {
 
   var (document, by_region) = parse_and_check(text)
   document.add_written_rings(edit by_region)
-  Outlines { shapes: take document.shapes, rings: by_region }
+  RingedShapes { shapes: take document.shapes, rings: by_region }
 }
 
 // Returns the document, and the rings that were joined for the regions that leave them out.

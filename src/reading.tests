@@ -19,10 +19,10 @@ test "written rings read back the same" (seed: u64) {
   traced = tracing.trace(picture.parse(sample.text()), priority.parse(sample.priority))
   var output = List<u8>()
   writing.write(traced, line => output.extend(line))
-  outlines = read_outlines(output.utf8_lossy())
-  expect outlines.shapes == traced.shapes and outlines.rings.size == traced.outlines.size
+  ringed = read_with_rings(output.utf8_lossy())
+  expect ringed.shapes == traced.shapes and ringed.rings.size == traced.outlines.size
   for index, outline in traced.outlines {
-    expect outlines.rings[index + 1] == [outline.outer] + outline.holes
+    expect ringed.rings[index + 1] == [outline.outer] + outline.holes
   }
 }
 

@@ -16,6 +16,7 @@ pub data Side { border: Size, is_reversed: Bool }
 // Each side starts where the one before it ends, and the last one leads back to the first.
 pub type Ring = List<Side>
 
+// One region's rings, and its place in the tree.
 pub data Outline {
   outer: Ring,        // clockwise
   holes: List<Ring>,  // counterclockwise

@@ -3,7 +3,7 @@ import ./grid { Coordinate }
 import ./palette { Palette }
 import ./picture { Label }
 import ./polygons
-import ./reading { Outlines }
+import ./reading { RingedShapes }
 import ./regions { RegionId }
 import ./steps { Point }
 
@@ -11,16 +11,16 @@ import ./steps { Point }
 pub type Scale = Int where 1 <= it <= 10_000, "has to be a whole number from 1 to 10000"
 
 // Passes the text to `add` a line at a time.
-pub fn write<E>(outlines: Outlines, colors: Palette, scale: Scale, add: fn([u8]) fails E) {
+pub fn write<E>(ringed: RingedShapes, colors: Palette, scale: Scale, add: fn([u8]) fails E) {
   claim never panics
 
-  add(opening_line(outlines.shapes.width, outlines.shapes.height, scale))
-  order = drawing_order(outlines)
+  add(opening_line(ringed.shapes.width, ringed.shapes.height, scale))
+  order = drawing_order(ringed)
   for layer in order.chunks_by(((label, _)) => label) {
     (label, _) = layer[0]
     :solid(color) = colors.paint(label) else continue
     add("  <g data-label=\"{escaped(label)}\" fill=\"#{color.hex(6)}\">\n")
-    for (_, region) in layer { add(path_line(outlines, region)) }
+    for (_, region) in layer { add(path_line(ringed, region)) }
     add("  </g>\n")
   }
 
@@ -34,16 +34,16 @@ fn opening_line(width: Coordinate, height: Coordinate, scale: Scale) -> Text {
 
 // Returns each region once, after its label. They're sorted, so the order of a file's lines is
 // lost.
-fn drawing_order(outlines: Outlines) -> List<(Label, RegionId)> {
+fn drawing_order(ringed: RingedShapes) -> List<(Label, RegionId)> {
   claim never panics
   claim terminates
-  claim result.is_sorted() and result.size == outlines.rings.size
-  claim every region, _ in outlines.rings { result.has((outlines.shapes.labels[region], region)) }
+  claim result.is_sorted() and result.size == ringed.rings.size
+  claim every region, _ in ringed.rings { result.has((ringed.shapes.labels[region], region)) }
   claim every entry in result {
-    outlines.rings.has(entry.1) and outlines.shapes.labels.get(entry.1) == entry.0
+    ringed.rings.has(entry.1) and ringed.shapes.labels.get(entry.1) == entry.0
   }
 
-  outlines.rings.keys().map(region => (outlines.shapes.labels[region], region)).sorted()
+  ringed.rings.keys().map(region => (ringed.shapes.labels[region], region)).sorted()
 }
 
 // std's Html won't do here: it would escape an apostrophe, and turn both of the characters that XML
@@ -58,15 +58,15 @@ table escaped(label: Label) -> Text {
   else       => "{label}"
 }
 
-fn path_line(outlines: Outlines, region: RegionId) -> Text {
-  proved require outlines.rings.has(region)
+fn path_line(ringed: RingedShapes, region: RegionId) -> Text {
+  proved require ringed.rings.has(region)
   claim never panics
   claim terminates
 
   var line = "    <path id=\"region-{region}\" d=\""
-  for index, ring in outlines.rings[region] {
+  for index, ring in ringed.rings[region] {
     if index > 0 { line.push(' ') }
-    add_polygon(edit line, polygons.of_ring(ring, outlines.shapes.borders))
+    add_polygon(edit line, polygons.of_ring(ring, ringed.shapes.borders))
   }
 
   line + "\"/>\n"

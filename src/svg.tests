@@ -14,7 +14,7 @@ fn traced(grid_text: Str, listed: Str) -> Text {
 
 fn drawn(outlines: Str, colors: Str = "") -> Text {
   var output = List<u8>()
-  write(reading.read_outlines(outlines), palette.parse(colors), 1, line => output.extend(line))
+  write(reading.read_with_rings(outlines), palette.parse(colors), 1, line => output.extend(line))
   output.utf8_lossy()
 }
 

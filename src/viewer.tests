@@ -1,5 +1,5 @@
-// A plain viewer for the SVG that the ticket describes. It calls none of the program's code, and
-// fails the test on any other text.
+// A plain viewer for the SVG that README.md and NOTES.md describe. It calls none of the program's
+// code, and fails the test on any other text.
 
 // A path that covers a cell, with its group's label and color as they're written.
 pub data Cover { region: Int, label: Text, color: Text }

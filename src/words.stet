@@ -1,4 +1,4 @@
-// Reads the words of one line of an outline file.
+// Reads the words of one line of an outline file or a palette.
 import ./picture { Label }
 
 pub data Error { line: Int, problem: Text }

@@ -14,7 +14,7 @@ spec fn Document.abridges(self, full: Document) -> Bool {
 
 // Leaving out the rings of any regions gives the same shapes, which are all that `fill` is given.
 pub proof fn rings_can_be_left_out(text: Str, shorter: Str) {
-  claim if read_outlines(text) returns _ {
+  claim if read_with_rings(text) returns _ {
     if parse(text) returns full {
       if parse(shorter) returns abridged {
         if abridged.abridges(full) { read(shorter) == read(text) }
@@ -22,10 +22,10 @@ pub proof fn rings_can_be_left_out(text: Str, shorter: Str) {
     }
   }
 
-  prove every outlines: Outlines {
+  prove every ringed: RingedShapes {
     every full: Document {
       every abridged: Document {
-        if outlines.shapes == full.shapes
+        if ringed.shapes == full.shapes
             and full.has_sound_rings()
             and full.is_joinable()
             and abridged.abridges(full) {
@@ -35,7 +35,7 @@ pub proof fn rings_can_be_left_out(text: Str, shorter: Str) {
     }
   } by {
     stays_sound(full, abridged)
-    stays_joinable(full, abridged, outlines)
+    stays_joinable(full, abridged, ringed)
   }
 }
 
@@ -67,16 +67,16 @@ proof fn uses_are_kept(full: Document, abridged: Document, written: [WrittenRing
   }
 }
 
-proof fn stays_joinable(full: Document, abridged: Document, outlines: Outlines) {
+proof fn stays_joinable(full: Document, abridged: Document, ringed: RingedShapes) {
   require full.has_sound_rings(),
     full.is_joinable(),
     abridged.abridges(full),
-    outlines.shapes == full.shapes
+    ringed.shapes == full.shapes
   claim abridged.is_joinable()
 
   spec list = full.shapes.borders
   prove every ring in full.rings { can_have_rings(list, ring.region) } by {
     prove full.sides(ring)[0].is_of(list, ring.region)
-    prove are_rings_of(outlines.rings[ring.region], list, ring.region)
+    prove are_rings_of(ringed.rings[ring.region], list, ring.region)
   }
 }
