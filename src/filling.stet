@@ -1,6 +1,5 @@
 // Draws a picture from its shapes. People edit those, so nothing about them is taken on trust.
 import ./borders { Border, describes, divides, is_true_to, left_of, right_of, times_stored }
-import ./corners
 import ./grid { Cell, Coordinate, Grid }
 import ./picture { Label, Picture }
 import ./priority { Priority }
@@ -39,28 +38,6 @@ type Crossings = Map<Edge, Crossing>
 // Filling a picture's outlines never fails, and gives back that picture.
 pub proof fn round_trip(cells: Picture, priority: Priority) {
   claim fill(tracing.trace(cells, priority).shapes) == cells
-}
-
-// The same goes for the corners that a user is given: they're on the grid, and each border's lead
-// back to its steps.
-pub proof fn corners_round_trip(cells: Picture, priority: Priority, index: Size) {
-  claim if tracing.trace(cells, priority) returns traced {
-    if traced.shapes.borders.get(index) is some(border) {
-      (every point in corners.of_path(border.steps) {
-        corners.fits(point, cells.width, cells.height)
-      }) and corners.round_trip(border.steps, cells.width, cells.height)
-    }
-  }
-}
-
-// No traced border repeats an edge, of its own or of an earlier one, which the reader would refuse.
-pub proof fn edges_are_new(cells: Picture, priority: Priority, index: Size, edge: Edge) {
-  claim if tracing.trace(cells, priority) returns traced {
-    if traced.shapes.borders.get(index) is some(border) {
-      times_stored(traced.shapes.borders[..index], edge) + corners.times_along(border.steps, edge)
-        <= 1
-    }
-  }
 }
 
 pub fn fill(shapes: Shapes) -> Picture {

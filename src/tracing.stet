@@ -1,11 +1,14 @@
 // Traces a picture: its regions first, then the borders between them, and then their rings.
-import ./borders { Border, Terrain }
+part proofs/tracing
+
+import ./borders { Border, Terrain, times_stored }
 import ./corners { is_unbroken }
 import ./grid { Cell, Coordinate }
 import ./picture { Label, Picture }
 import ./priority { Priority }
 import ./regions { RegionId, RegionMap, cell_count }
 import ./rings { Outline }
+import ./steps { Edge }
 
 // All that it takes to draw a picture again.
 pub data Shapes {
@@ -91,29 +94,4 @@ fn count_cells(map: RegionMap, region_count: Size) -> List<u64> {
   }
 
   areas
-}
-
-proof fn rows_are_numbered(map: RegionMap, labels: Map<RegionId, Label>, cells: Picture) {
-  require regions.shows(map, labels, cells), regions.is_numbered(map, labels.size)
-  claim every row in map.rows {
-    every region in row { 0 < region <= labels.size }
-  }
-
-  prove every y in 0..map.rows.size {
-    every region in map.rows[y] { 0 < region <= labels.size }
-  } by {
-    prove every x in 0..map.rows[y].size { 0 < map.rows[y][x] <= labels.size } by {
-      cell_has_a_region(map, labels, cells, Cell { x, y })
-    }
-  }
-}
-
-proof fn cell_has_a_region(
-  map: RegionMap,
-  labels: Map<RegionId, Label>,
-  cells: Picture,
-  cell: Cell,
-) {
-  require regions.shows(map, labels, cells), regions.is_numbered(map, labels.size), map.has(cell)
-  claim 0 < map.rows[cell.y][cell.x] <= labels.size
 }

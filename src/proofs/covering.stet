@@ -1,15 +1,15 @@
-// Why the rings of outlines that fill, traced or edited, show the grid that they fill to. Only
-// proofs are here. A region's rings go around nothing at the grid's right edge, and going left from
-// there, that changes just where the region does.
-import ./borders { Border, describes, divides, left_of, right_of, times_stored }
-import ./corners { is_unbroken, times_along }
-import ./filling
-import ./grid { Cell, Coordinate }
-import ./reading { RingedShapes }
-import ./regions { RegionId, RegionMap, outside, region_at }
-import ./rings { Ring, Side, times_in, winding_of }
-import ./steps { Step }
-import ./winding
+// Why the rings of outlines that fill, traced or edited, show the grid that they fill to. A
+// region's rings go around nothing at the grid's right edge, and going left from there, that
+// changes just where the region does.
+import ../borders { Border, describes, divides, left_of, right_of, times_stored }
+import ../corners { is_unbroken, times_along }
+import ../filling
+import ../grid { Cell, Coordinate }
+import ../reading { RingedShapes }
+import ../regions { RegionId, RegionMap, outside, region_at }
+import ../rings { Ring, Side, times_in, winding_of }
+import ../steps { Step }
+import ../winding
 
 // How many times a region's rings go around the cell. `polygons.of_ring` claims that a ring's
 // polygon goes around it as often as the ring does.
