@@ -64,10 +64,14 @@ pub fn Words.peek(self) -> Str {
 pub fn Words.skip(edit self) {
   claim @remaining() == (old @remaining())[min(1, old @remaining().size)..]
 
-  @skip_bytes(@peek().size)
+  @skip_to(@rest[@peek().size..])
 }
 
-fn Words.skip_bytes(edit self, count: Size) { @rest = @rest[count..].trim_start() }
+fn Words.skip_to(edit self, after: Str) {
+  from after
+
+  @rest = after.trim_start()
+}
 
 // Returns the error for a next word that isn't what it should be.
 pub fn Words.expected(self, wanted: Str) -> Error {
@@ -94,35 +98,57 @@ pub fn Words.read<T: Plain>(edit self, wanted: Str, parse: fn(Str) -> T?) -> T {
 
 // A label is the one character between two quotes, so even a space or a quote needs no escape.
 pub fn Words.label(edit self) -> Label {
-  if @rest.starts_with("'") and @rest.bytes.decode_char(1) is some((label, size)) {
-    if @rest.get(1 + size) == '\'' {
-      if not picture.is_label(label) { fail @error(picture.not_a_label(label)) }
-      @skip_bytes(size + 2)
-      return label
-    }
-
-    // Several code points can look like one character, so say which of them is wrong. With no
-    // closing quote, an invisible one may just be the tab after the label.
-    (others, after_quote) = @rest[1 + size..].cut('\'')
-    culprit = ([label] + others.char_list()).first_where(character => {
-      if after_quote is none { picture.is_half(character) } else { not picture.is_label(character) }
-    })
-
-    if culprit is some(character) { fail @error(picture.not_a_label(character)) }
-  }
-
-  fail @expected("one character in quotes, such as 'a'")
+  (label, after) = @peek_label()
+  @skip_to(after)
+  label
 }
 
 // Reads a label as `label` does, but refuses a word that follows it with no blank between them.
 pub fn Words.label_word(edit self) -> Label {
-  before = @rest
-  label = @label()
-  if before.get(label.utf8_size() + 2) is some(next) and not blank.has(next) {
+  (label, after) = @peek_label()
+  @skip_to(after)
+  if after.get(0) is some(next) and not blank.has(next) {
     fail @expected("a space after the label")
   }
 
   label
+}
+
+// Returns the next label, and the text after its closing quote.
+fn Words.peek_label(self) -> (Label, Str) {
+  if cut_quoted(@rest) is some((inside, after))
+      and only_character(inside) is some(label)
+      and picture.is_label(label) {
+    return (label, after)
+  }
+
+  culprit = code_point_to_blame(@rest) else fail @expected("one character in quotes, such as 'a'")
+  fail @error(picture.not_a_label(culprit))
+}
+
+// Returns what's in the quotes that the text starts with, and what's after them. The first code
+// point never closes them, since it may be a quote itself.
+fn cut_quoted(text: Str) -> (Str, Str)? {
+  opened = try text.strip_prefix("'")
+  (_, first_size) = try opened.bytes.decode_char(0)
+  (others, after) = opened[first_size..].cut('\'')
+  (opened[..first_size + others.size], try after)
+}
+
+fn only_character(text: Str) -> Char? {
+  (first, size) = try text.bytes.decode_char(0)
+  if size == text.size { first } else { none }
+}
+
+// Several code points can look like one character, so a refusal says which of them is wrong.
+fn code_point_to_blame(text: Str) -> Char? {
+  if cut_quoted(text) is some((inside, _)) {
+    return inside.chars.first_where(character => not picture.is_label(character))
+  }
+
+  // With no closing quote, an invisible one may just be the tab after the label.
+  unclosed = try text.strip_prefix("'")
+  unclosed.chars.first_where(picture.is_half)
 }
 
 test "words are split at spaces and tabs, except in a label" {
