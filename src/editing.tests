@@ -3,15 +3,11 @@
 // that fills has to give the same grid as SVG. Each edit is tried again with some rings left out.
 import random
 import ./filling
+import ./helpers
 import ./model
-import ./palette
 import ./picture
-import ./priority
 import ./reading
-import ./svg
-import ./tracing
 import ./viewer
-import ./writing
 
 type Spot = (Int, Int)
 
@@ -236,11 +232,7 @@ fn check_error(error: filling.Error, canvas: Canvas?) -> Outcome {
   }
 }
 
-fn seen_as_svg(text: Str) -> Text {
-  var output = List<u8>()
-  svg.write(reading.read_with_rings(text), palette.Palette {}, 1, line => output.extend(line))
-  viewer.grid_of(output.utf8_lossy())
-}
+fn seen_as_svg(text: Str) -> Text { viewer.grid_of(helpers.svg_text(text)) }
 
 fn text_of(lines: [List<Text>]) -> Text { lines.map(line => line.join(" ")).join("\n") }
 fn filled(lines: [List<Text>]) -> picture.Picture { filling.fill(reading.read(text_of(lines))) }
@@ -296,10 +288,7 @@ fn check_edit(lines: [List<Text>], unedited: Str) -> Outcome {
 }
 
 fn traced_lines(sample: model.Sample) -> List<List<Text>> {
-  var output = List<u8>()
-  traced = tracing.trace(picture.parse(sample.text()), priority.parse(sample.priority))
-  writing.write(traced, line => output.extend(line))
-  text = output.utf8_lossy()
+  text = helpers.outline_text(sample.text(), sample.priority)
   text.lines().filter(line => not line.is_empty()).map(line => words_of(line))
 }
 

@@ -1,9 +1,7 @@
+import ./helpers { traced }
 import ./model { Sample }
-import ./priority
 
-fn shapes_of(text: Str, listed: Str = "") -> Shapes {
-  tracing.trace(picture.parse(text), priority.parse(listed)).shapes
-}
+fn shapes_of(text: Str, listed: Str = "") -> Shapes { traced(text, listed).shapes }
 
 fn check_round_trip(sample: Sample) {
   expect picture.to_text(fill(shapes_of(sample.text(), sample.priority))) == sample.text()

@@ -1,10 +1,8 @@
 import random
 import ./corners
+import ./helpers
 import ./model
-import ./picture
-import ./priority
 import ./steps { Edge }
-import ./tracing
 
 // Returns a border through each list of corners.
 fn borders_through(paths: [List<(Int, Int)>]) -> List<Border> {
@@ -55,7 +53,7 @@ test "a side that leads nowhere, or only to used ones, is a dead end" {
 
 test "a traced region's sides join in any order, unless a part of a ring is missing" (seed: u64) {
   sample = model.random_sample(seed)
-  traced = tracing.trace(picture.parse(sample.text()), priority.parse(sample.priority))
+  traced = helpers.traced(sample.text(), sample.priority)
   list = traced.shapes.borders
   var rng = random.new(seed)
   for outline in traced.outlines {

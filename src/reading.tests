@@ -1,25 +1,19 @@
 import random
 import tasks
 import ./filling
+import ./helpers
 import ./model
-import ./picture
-import ./priority
-import ./writing
 
 test "written shapes read back the same" (seed: u64) {
   sample = model.random_sample(seed)
-  traced = tracing.trace(picture.parse(sample.text()), priority.parse(sample.priority))
-  var output = List<u8>()
-  writing.write(traced, line => output.extend(line))
-  expect read(output.utf8_lossy()) == traced.shapes
+  traced = helpers.traced(sample.text(), sample.priority)
+  expect read(helpers.outline_text(sample.text(), sample.priority)) == traced.shapes
 }
 
 test "written rings read back the same" (seed: u64) {
   sample = model.random_sample(seed)
-  traced = tracing.trace(picture.parse(sample.text()), priority.parse(sample.priority))
-  var output = List<u8>()
-  writing.write(traced, line => output.extend(line))
-  ringed = read_with_rings(output.utf8_lossy())
+  traced = helpers.traced(sample.text(), sample.priority)
+  ringed = read_with_rings(helpers.outline_text(sample.text(), sample.priority))
   expect ringed.shapes == traced.shapes and ringed.rings.size == traced.outlines.size
   for index, outline in traced.outlines {
     expect ringed.rings[index + 1] == [outline.outer] + outline.holes

@@ -1,22 +1,13 @@
+import ./helpers { traced }
 import ./model { Sample }
-import ./picture
-import ./priority
-import ./tracing
-
-fn traced(text: Str, listed: Str) -> (List<Border>, List<Outline>) {
-  cells = picture.parse(text)
-  order = priority.parse(listed)
-  whole = tracing.trace(cells, order)
-  (whole.shapes.borders, whole.outlines)
-}
 
 fn parents(text: Str, listed: Str) -> List<Int> {
-  traced(text, listed).1.map(outline => Int(outline.parent))
+  traced(text, listed).outlines.map(outline => Int(outline.parent))
 }
 
 test "two regions in one hole are both its region's children" {
   expect parents("aaaa\nabca\naaaa", "") == [0, 1, 1]
-  expect traced("aaaa\nabca\naaaa", "").1[0].holes.size == 1
+  expect traced("aaaa\nabca\naaaa", "").outlines[0].holes.size == 1
 }
 
 test "a diamond surrounds its middle only if it wins its corners" {
@@ -31,7 +22,7 @@ test "a region that only touches itself at a junction surrounds nothing" {
 
 test "a region that connects to itself at a corner of three labels has a hole there" {
   expect parents("aaa\naba\naac", "") == [0, 1, 0]
-  expect traced("aaa\naba\naac", "").1[0].holes.size == 1
+  expect traced("aaa\naba\naac", "").outlines[0].holes.size == 1
 }
 
 fn steps_of(list: [Border], ring: Ring) -> List<Step> {
@@ -49,7 +40,8 @@ fn winding(path: [Step], x: Int, y: Int) -> Int {
 fn signed_area(path: [Step]) -> Int { path.sum(step => Int(step.x) * step.heading.dy) }
 
 fn check_outlines(sample: Sample) {
-  (list, outlines) = traced(sample.text(), sample.priority)
+  whole = traced(sample.text(), sample.priority)
+  (list, outlines) = (whole.shapes.borders, whole.outlines)
   expect outlines.map(outline => Int(outline.parent)) == sample.parents()
 
   var sides = List<Side>()

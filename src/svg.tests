@@ -1,32 +1,21 @@
 import random
+import ./helpers { outline_text, svg_text }
 import ./model
 import ./priority
-import ./tracing
 import ./viewer { Cover }
-import ./writing
-
-fn traced(grid_text: Str, listed: Str) -> Text {
-  var output = List<u8>()
-  result = tracing.trace(picture.parse(grid_text), priority.parse(listed))
-  writing.write(result, line => output.extend(line))
-  output.utf8_lossy()
-}
-
-fn drawn(outlines: Str, colors: Str = "") -> Text {
-  var output = List<u8>()
-  write(reading.read_with_rings(outlines), palette.parse(colors), 1, line => output.extend(line))
-  output.utf8_lossy()
-}
 
 test "the SVG shows every 3 by 3 grid of three labels" {
   model.each_sample(3, 3, "abc", "b", sample => {
-    expect viewer.grid_of(drawn(traced(sample.text(), sample.priority))) == sample.text()
+    expect viewer.grid_of(svg_text(outline_text(sample.text(), sample.priority))) == sample.text()
   })
 }
 
 test "each cell is covered once in its label's color, or not at all if that's none" (seed: u64) {
   sample = model.random_sample(seed)
-  svg = drawn(traced(sample.text(), sample.priority), "'a' none\n'b' #0000AA\n'c' #0000aa\n")
+  svg = svg_text(
+    outline_text(sample.text(), sample.priority),
+    "'a' none\n'b' #0000AA\n'c' #0000aa\n",
+  )
   map = regions.find(picture.parse(sample.text()), priority.parse(sample.priority)).map
   for y, row in viewer.view(svg) {
     for x, covers in row {
@@ -39,10 +28,10 @@ test "each cell is covered once in its label's color, or not at all if that's no
 
 test "the order of a file's borders and regions doesn't change the SVG" (seed: u64) {
   sample = model.random_sample(seed)
-  outlines = traced(sample.text(), sample.priority)
+  outlines = outline_text(sample.text(), sample.priority)
   var lines = outlines.lines(), rng = random.new(seed)
   rng.shuffle(edit lines[1..])
-  expect drawn(lines.join("\n")) == drawn(outlines)
+  expect svg_text(lines.join("\n")) == svg_text(outlines)
 }
 
 fn without_rings(outlines: Str) -> Text {
@@ -51,26 +40,26 @@ fn without_rings(outlines: Str) -> Text {
 
 test "the SVG shows every 3 by 3 grid of three labels without its rings" {
   model.each_sample(3, 3, "abc", "b", sample => {
-    outlines = without_rings(traced(sample.text(), sample.priority))
-    expect viewer.grid_of(drawn(outlines)) == sample.text()
+    outlines = without_rings(outline_text(sample.text(), sample.priority))
+    expect viewer.grid_of(svg_text(outlines)) == sample.text()
   })
 }
 
 test "without rings, the same paths cover each cell, whatever the file's order" (seed: u64) {
   sample = model.random_sample(seed)
-  outlines = traced(sample.text(), sample.priority)
+  outlines = outline_text(sample.text(), sample.priority)
   ringless = without_rings(outlines)
-  expect viewer.view(drawn(ringless)) == viewer.view(drawn(outlines))
+  expect viewer.view(svg_text(ringless)) == viewer.view(svg_text(outlines))
 
   var lines = ringless.lines(), rng = random.new(seed)
   rng.shuffle(edit lines[1..])
-  expect drawn(lines.join("\n")) == drawn(ringless)
+  expect svg_text(lines.join("\n")) == svg_text(ringless)
 }
 
 test "groups are in order of code point, and their paths in order of number" (seed: u64) {
   sample = model.random_sample(seed)
   var order = List<(Text, Int)>(), labels = List<Text>()
-  for line in drawn(traced(sample.text(), sample.priority)).lines() {
+  for line in svg_text(outline_text(sample.text(), sample.priority)).lines() {
     [start, value, ..] = line.split('"').list() else continue
     if start == "  <g data-label=" { labels.push(value) }
     if value.trim_prefix("region-").to_int() is some(region) {
@@ -104,7 +93,7 @@ test "every label is written as XML allows, and as itself unless it has to be sp
 }
 
 test "odd labels get their groups in order of code point, and not of spelling" {
-  svg = drawn(traced("\u{10000}\u{ffff}\u{fffe}V<;'& \n", ""))
+  svg = svg_text(outline_text("\u{10000}\u{ffff}\u{fffe}V<;'& \n", ""))
   expect viewer.grid_of(svg) == "\u{10000}U+FFFFU+FFFEV&lt;;'&amp; \n"
   expect svg.lines().filter(line => line.starts_with("  <g")).map(line => line.split('"').list()[1])
     == [" ", "&amp;", "'", ";", "&lt;", "V", "U+FFFE", "U+FFFF", "\u{10000}"]

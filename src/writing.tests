@@ -1,12 +1,5 @@
+import ./helpers { outline_text }
 import ./model
-import ./picture
-import ./priority
-
-fn written(text: Str, listed: Str) -> Text {
-  var output = List<u8>()
-  write(tracing.trace(picture.parse(text), priority.parse(listed)), line => output.extend(line))
-  output.utf8_lossy()
-}
 
 test "a region is followed by all that's inside it" {
   picture_text = """
@@ -16,7 +9,7 @@ test "a region is followed by all that's inside it" {
     .###.###.
     .........
     """
-  expect written(picture_text, "") == """
+  expect outline_text(picture_text, "") == """
     size 9 5
 
     border 1 left outside right 1 points 0,0 9,0 9,5 0,5 0,0
@@ -40,7 +33,7 @@ test "the printed labels, areas, indents and order match the model" (seed: u64) 
   parents = sample.parents()
 
   var printed = List<Int>(), ancestors: List<Int> = [0]
-  for line in written(sample.text(), sample.priority).lines() {
+  for line in outline_text(sample.text(), sample.priority).lines() {
     ["region", number, label, "area", area, ..] = line.words().list() else continue
     region = number.to_int() else panic("it's a number")
     first_cell = cells.find(region) else panic("the model has that region")
