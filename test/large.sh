@@ -2,6 +2,7 @@
 # Traces, refills and draws large grids with the built program, $PROGRAM. Each is an extreme of one
 # kind.
 set -eu
+. "$(dirname "$0")/grids.sh"
 
 # Prints how many paths an SVG has, and the area that they cover.
 measure_paths() {
@@ -24,15 +25,7 @@ measure_paths() {
 # Takes a name, a width, a height, an awk expression for the cell at x,y, and how many regions
 # there are, if that's known.
 round_trip() {
-  awk -v w="$2" -v h="$3" '
-    function min(a, b) { return a < b ? a : b }
-    BEGIN {
-      srand(1)
-      for (y = 0; y < h; y++) {
-        for (x = 0; x < w; x++) printf "%d", ('"$4"')
-        print ""
-      }
-    }' > "$1"
+  make_grid "$2" "$3" "$4" > "$1"
   "$PROGRAM" trace "$1" --priority 10 > outlines
   "$PROGRAM" fill outlines > refilled
   cmp refilled "$1"

@@ -2,16 +2,11 @@
 # Fills and draws large outlines without their rings, with the built program, $PROGRAM. Searching
 # through a region's borders, or through the file's for each region, would take many minutes.
 set -eu
+. "$(dirname "$0")/grids.sh"
 
 # Takes a name, a width, a height and an awk expression for the cell at x,y.
 refill() {
-  awk -v w="$2" -v h="$3" 'BEGIN {
-    srand(1)
-    for (y = 0; y < h; y++) {
-      for (x = 0; x < w; x++) printf "%d", ('"$4"')
-      print ""
-    }
-  }' > "$1"
+  make_grid "$2" "$3" "$4" > "$1"
   "$PROGRAM" trace "$1" > outlines
 
   # The lines are reversed, so that the borders aren't in order of number.
