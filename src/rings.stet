@@ -236,11 +236,7 @@ fn outer_rings(
     side = side_along(terrain, found, top)
     above = side.opposite().region(found.list)
     prove used.holds(side.opposite())
-        == (above != outside and outlines[above - 1].outer.has(side.opposite())) by {
-      if above != outside {
-        prove outlines[above - 1].times_used(side.opposite()) == Int(used.holds(side.opposite()))
-      }
-    }
+      == (above != outside and outlines[above - 1].outer.has(side.opposite()))
 
     parent = if used.has(side.opposite()) { outlines[above - 1].parent } else { above }
     outlines.push(Outline { outer: follow(terrain, found, side, edit used), holes: [], parent })

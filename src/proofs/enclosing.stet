@@ -137,6 +137,8 @@ proof fn outline_jumps(
   if divides(terrain.map, step) {
     side = side_of(terrain, found, step)
     side_of_step(terrain, found, step)
+
+    // The rings run along the step if the region is on its right, and against it if on its left.
     prove outline.times_used(side) == Int(right_of(terrain.map, step) == region)
     prove outline.times_used(side.opposite()) == Int(left_of(terrain.map, step) == region)
   }

@@ -130,7 +130,6 @@ proof fn next_side_follows(terrain: Terrain, found: Borders, side: Side) {
   claim next.is_of(list, side.region(list))
   claim next.first_step(list) == terrain.leads_to(side.last_step(list))
 
-  unfold next_side(terrain, found, side)
   size = list[side.border].steps.size
   step = terrain.leads_to(side.last_step(list))
   step_of_side(terrain, found, side, size - 1)
@@ -191,7 +190,6 @@ proof fn cycle_is_closed(terrain: Terrain, found: Borders, ring: [Side], region:
   claim is_ring_of(ring, found.list, region)
   claim every side: Side { ring.count_of(side) == Int(ring.has(side)) }
 
-  unfold is_cycle(terrain, found, ring, region)
   prove every side in ring {
     side.end(found.list) == next_side(terrain, found, side).start(found.list)
   } by {

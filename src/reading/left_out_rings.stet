@@ -128,7 +128,6 @@ fn Document.join(self, region: RegionId, sides: [Side]) -> List<Ring> {
     every side in ring { times_in(joined, side) > 0 }
   }
 
-  prove are_rings_of(joined, list, region)
   joined
 }
 
