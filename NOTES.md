@@ -37,7 +37,8 @@ None.
 - A priority list or a palette may be empty, or name labels that the input lacks, but none twice.
 
 ### Tracing
-- There's no background label. Every cell is in a region, and only what's beyond the grid is outside.
+- There's no background label. Every cell is in a region, and only what's beyond the grid is
+  outside.
 - Where two cells connect at a corner, two borders turn, each around a losing cell. So a ring can
   touch itself or another ring at a point.
 - A region that only touches itself at a junction doesn't surround what's behind it. Regions that
@@ -50,9 +51,9 @@ None.
 - Edited outlines needn't be what `trace` would print: a region may be in pieces, and neighbors may
   share a label.
 - Left-out rings are joined after the written ones have been checked, and a region that can't be
-  joined is refused on its own line. A ring starts with the lowest-numbered border that's left, takes
-  the lowest wherever it has a choice, and ends as soon as it's back at its start. So where a region
-  touches itself, its rings may be divided differently from those that `trace` prints.
+  joined is refused on its own line. A ring starts with the lowest-numbered border that's left,
+  takes the lowest wherever it has a choice, and ends as soon as it's back at its start. So where a
+  region touches itself, its rings may be divided differently from those that `trace` prints.
 - A border that names a region with no line is refused on the border's line, and the message says
   that the region has no line, whether or not other regions have rings.
 - An edge that's drawn twice is reported on the later of its lines, with the earlier border's number

@@ -41,8 +41,8 @@ of both other cells. `--priority` lists labels from the highest down. Unlisted o
 those, with the lower code point first. The list has no separators, since a comma can be a label.
 If it starts with a dash, write it as `--priority=-#`.
 
-In the example above, `#` is listed, so the diamond is one region. With `--priority '.#'`, the dots
-outrank it, and it's four separate regions.
+In the example above, `#` outranks the other labels, so the diamond is one region. With
+`--priority '.#'`, the dots outrank it, and it's four separate regions.
 
 The output has three kinds of line:
 - **size** is the width and the height. A point is `x,y`, from `0,0` at the top left, with y
@@ -128,8 +128,8 @@ words.
 ## Time and memory
 All three commands hold the whole grid in memory. At 2,000 by 2,000 cells, a picture with large
 shapes takes under a second and 80 MB. On noise with ten labels, `fill` takes about 10 seconds and
-2.2 GB, and `svg` about 16 seconds and 2.3 GB. Leaving out the rings adds little for a traced file,
-but one region of a million shuffled borders takes twice as long to fill without them.
+2.2 GB, and `svg` about 16 seconds and 2.3 GB. Without its rings, a traced file takes up to about a
+third longer, but one region of a million shuffled borders takes twice as long to fill.
 
 Nothing caps memory, and a few lines of outlines can describe a huge grid. So give `fill` and `svg`
 a memory limit if you don't trust their input.
@@ -163,7 +163,9 @@ These things are only tested:
   file's lines.
 - Bad labels, options and palettes are refused, and each refusal has the right words, place and exit
   code.
-- Older outline files still fill, and the program handles grids of up to four million cells.
+- Older outline files still fill to the same grid.
+- Grids of four million cells work, a long priority list doesn't slow tracing down, and borders that
+  repeat edges can't use up memory.
 
 The tests compare the program with plain models that share none of its code, on every 3 by 3 grid of
 three labels and on random grids and edits. Run them with `stet test --scripts`. `stet prove` checks
